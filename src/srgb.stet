@@ -1,0 +1,35 @@
+// Converts between a picture's sRGB levels and linear light, in which 1 is white.
+
+const light_of_level: [F32; 256] = decoding_table()
+
+// With this many steps, even the darkest level spans two of them.
+const light_steps = 8191
+const level_of_step: [u8; light_steps + 1] = encoding_table()
+
+pub fn decode(level: u8) -> F32 { light_of_level[level] }
+
+// Light that's brighter than white comes out as white.
+pub fn encode(light: F32) -> u8 {
+  level_of_step[(light * F32(light_steps) + 0.5).to_int_clamped(0, light_steps)]
+}
+
+fn decoding_table() -> [F32; 256] {
+  var lights = [F32(0); 256]
+  for level, edit light in lights {
+    coded = F64(level) / 255.0
+    light = F32(if coded <= 0.04045 { coded / 12.92 } else { ((coded + 0.055) / 1.055).pow(2.4) })
+  }
+
+  lights
+}
+
+fn encoding_table() -> [u8; light_steps + 1] {
+  var levels = [u8(0); light_steps + 1]
+  for step, edit level in levels {
+    light = F64(step) / F64(light_steps)
+    coded = if light <= 0.0031308 { light * 12.92 } else { 1.055 * light.pow(1.0 / 2.4) - 0.055 }
+    level = u8((coded * 255.0).round().to_int_clamped(0, 255))
+  }
+
+  levels
+}

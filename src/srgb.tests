@@ -1,0 +1,13 @@
+test "known levels have their standard light" {
+  expect decode(0) == 0.0 and decode(255) == 1.0
+  expect decode(10).is_near(0.003035, 1e-6)
+  expect decode(128).is_near(0.215861, 1e-6)
+}
+
+test "every level comes back from its light" {
+  for level in 0..256 { expect encode(decode(u8(level))) == u8(level) }
+}
+
+test "light outside the range comes out black or white" {
+  expect encode(-1.0) == 0 and encode(1.5) == 255 and encode(F32.infinity()) == 255
+}
