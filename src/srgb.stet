@@ -1,4 +1,7 @@
-// Converts between a picture's sRGB levels and linear light, in which 1 is white.
+// Converts between a picture's sRGB levels and linear light.
+
+// Amounts of linear light, in which 1 is white.
+pub data Color { red: F32, green: F32, blue: F32 }
 
 const light_of_level: [F32; 256] = decoding_table()
 

@@ -1,0 +1,94 @@
+// A checked stack of photographs, and the samples that it has for each pixel.
+
+import ./direction { Direction, GridDirection }
+import ./picture { BadLayout, Layout }
+import ./srgb { Color }
+
+// An 8-bit sRGB photograph that was lit by one distant lamp. All of a stack's photographs need the
+// same camera position, exposure and lamp brightness.
+pub data Photo { pixels: [u8], layout: Layout, light: Direction }
+
+// Says which samples to discard, in a photograph's levels from 0 to 255.
+pub data Thresholds {
+  // A sample is a shadow if none of its channels is above this.
+  shadow: u8 = 20,
+  // A sample is a glint if one of its channels reaches this. It has to be above `shadow`.
+  glint: u8 = 250,
+  // A sample is a soft shadow or a faint glint if it's more than about this far from what the
+  // pixel's other samples predict. It has to be at least 1, and well above the camera's noise.
+  tolerance: u8 = 6,
+}
+
+pub data BadPhoto { index: Size, problem: BadLayout }
+
+pub type BadStack =
+  | no_photos
+  | bad_thresholds
+  | bad_photo(BadPhoto)
+  // The photograph at this index has a light direction that's zero or isn't finite.
+  | bad_light(Size)
+
+// What one photograph shows at one pixel.
+pub data Sample { light: GridDirection, color: Color, equation: Equation }
+
+// A matte surface's brightness is `light · normal`, if the normal's length is the surface's own
+// brightness. This holds the light's x, y and z and then the brightness, all divided by the
+// tolerance. So a normal agrees with the sample if the two sides differ by at most 1.
+pub type Equation = [F32; 4]
+
+data Light { unit: Direction, on_grid: GridDirection }
+
+pub type Stack {
+  photos: [Photo],
+  lights: List<Light>,
+  thresholds: Thresholds,
+  pub readonly width: Size,
+  pub readonly height: Size,
+}
+
+pub fn Stack.new(photos: [Photo], thresholds: Thresholds) -> Stack fails BadStack {
+  first = photos.first() else fail :no_photos
+  if thresholds.glint <= thresholds.shadow or thresholds.tolerance == 0 { fail :bad_thresholds }
+
+  (width, height) = (first.layout.width, first.layout.height)
+  var lights = List<Light>()
+  for index, photo in photos {
+    if photo.layout.problem(width, height, photo.pixels.size) is some(problem) {
+      fail :bad_photo(BadPhoto { index, problem })
+    }
+
+    unit = photo.light.unit() else fail :bad_light(index)
+    lights.push(Light { unit, on_grid: unit.on_grid() })
+  }
+
+  Stack { photos, lights, thresholds, width, height }
+}
+
+// Replaces `samples` with those of one pixel, apart from any that are dark or bright enough to be a
+// shadow or a glint.
+pub fn Stack.read_samples(self, x: Size, y: Size, edit samples: List<Sample>) {
+  require x < @width and y < @height
+
+  samples.clear()
+  for index, photo in @photos {
+    layout = photo.layout
+    at = y * layout.stride + x * layout.format.pixel_size()
+    red = photo.pixels[at + layout.format.red_offset()]
+    green = photo.pixels[at + 1]
+    blue = photo.pixels[at + 2 - layout.format.red_offset()]
+    if @thresholds.shadow < max(red, max(green, blue)) < @thresholds.glint {
+      color = Color { red: srgb.decode(red), green: srgb.decode(green), blue: srgb.decode(blue) }
+      light = @lights[index]
+      equation = equation_for(light.unit, color, @thresholds.tolerance)
+      samples.push(Sample { light: light.on_grid, color, equation })
+    }
+  }
+}
+
+pub fn equation_for(light: Direction, color: Color, tolerance: u8) -> Equation {
+  brightness = (color.red + color.green + color.blue) * (1.0 / 3.0)
+
+  // A level is close to 255 times the square root of its light, and this is that curve's slope.
+  weight = 127.5 / (F32(tolerance) * brightness.sqrt())
+  [light.x * weight, light.y * weight, light.z * weight, brightness * weight]
+}

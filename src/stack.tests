@@ -1,0 +1,65 @@
+import ./picture { Format }
+
+const overhead = Direction { x: 0.0, y: 0.0, z: 2.0 }
+const one_pixel = Layout { width: 1, height: 1, stride: 3, format: :rgb }
+
+fn samples_at(photos: [Photo], x: Size, y: Size) -> List<Sample> {
+  var samples = List<Sample>()
+  Stack.new(photos, Thresholds {}).read_samples(x, y, edit samples)
+  samples
+}
+
+fn is_kept(red: u8, green: u8, blue: u8) -> Bool {
+  pixels = [red, green, blue]
+  samples_at([Photo { pixels, layout: one_pixel, light: overhead }], 0, 0).size == 1
+}
+
+test is_kept {
+  20, 20, 20    => false
+  0, 0, 21      => true
+  0, 21, 0      => true
+  249, 249, 249 => true
+  250, 90, 90   => false
+  90, 90, 250   => false
+}
+
+test "a pixel is found past the padding, in each format" {
+  (format, pixel) =
+    each((Format.rgb, "abc"), (Format.bgr, "cba"), (Format.rgba, "abc~"), (Format.bgra, "cba~"))
+
+  pixels = "0".repeat(11 + pixel.size) + pixel
+  layout = Layout { width: 2, height: 2, stride: 11, format }
+  samples = samples_at([Photo { pixels: pixels.bytes, layout, light: overhead }], 1, 1)
+  expected = Color { red: srgb.decode('a'), green: srgb.decode('b'), blue: srgb.decode('c') }
+  expect samples.map(sample => sample.color) == [expected]
+  expect samples[0].light == GridDirection { x: 0, y: 0, z: 10_000 }
+}
+
+test "the tolerance is measured in levels, roughly" {
+  level = each(u8(40), u8(128), u8(230))
+  light = srgb.decode(level)
+  equation = equation_for(overhead, Color { red: light, green: light, blue: light }, 6)
+  expect ((srgb.decode(level + 6) - light) * equation[3] / light).is_near(1.0, 0.2)
+}
+
+test "a stack that can't be read is refused, and the failure names the photograph" {
+  good = Photo { pixels: "abcdef".bytes, layout: one_pixel, light: overhead }
+  short = Photo { ..good, pixels: "ab".bytes }
+  wide = Photo { ..good, layout: Layout { ..one_pixel, width: 2, stride: 6 } }
+  unlit = Photo { ..good, light: Direction { x: 0.0, y: 0.0, z: 0.0 } }
+  usual = Thresholds {}
+  expect Stack.new([], usual) fails :no_photos
+  expect Stack.new([short], usual) fails :bad_photo(BadPhoto {
+    index: 0,
+    problem: :buffer_too_small,
+  })
+
+  expect Stack.new([good, wide], usual) fails :bad_photo(BadPhoto {
+    index: 1,
+    problem: :different_size,
+  })
+
+  expect Stack.new([good, good, unlit], usual) fails :bad_light(2)
+  expect Stack.new([good], Thresholds { shadow: 9, glint: 9 }) fails :bad_thresholds
+  expect Stack.new([good], Thresholds { tolerance: 0 }) fails :bad_thresholds
+}
