@@ -1,0 +1,39 @@
+// Lamps and materials for tests, worked out from geometry alone.
+
+import math { tau }
+import ./direction { Direction }
+import ./srgb { Color }
+
+pub const bronze = Color { red: 0.5, green: 0.3, blue: 0.1 }
+
+// Lamps that are evenly spaced around the object, at one height in degrees above the table.
+pub fn ring(count: Size, elevation: F64) -> List<Direction> {
+  List.filled_by(count, i => lamp_at(tau * F64(i) / F64(count), elevation))
+}
+
+// Lamps in a spiral from 20 to 70 degrees above the table.
+pub fn dome(count: Size) -> List<Direction> {
+  List.filled_by(count, i => lamp_at(2.4 * F64(i), 20.0 + 50.0 * F64(i) / F64(count)))
+}
+
+fn lamp_at(turn: F64, elevation: F64) -> Direction {
+  (across, up) = (elevation.to_radians().cos(), elevation.to_radians().sin())
+  Direction { x: F32(across * turn.cos()), y: F32(across * turn.sin()), z: F32(up) }
+}
+
+// How much of a lamp's light falls on a surface with these slopes.
+pub fn shading(slope_x: F32, slope_y: F32, lamp: Direction) -> F32 {
+  facing = lamp.z - slope_x * lamp.x - slope_y * lamp.y
+  lamp_length = (lamp.x * lamp.x + lamp.y * lamp.y + lamp.z * lamp.z).sqrt()
+  max(facing, 0.0) / lamp_length / (1.0 + slope_x * slope_x + slope_y * slope_y).sqrt()
+}
+
+pub fn scaled(color: Color, scale: F32) -> Color {
+  Color { red: color.red * scale, green: color.green * scale, blue: color.blue * scale }
+}
+
+pub fn is_near(a: Color, b: Color, tolerance: F32) -> Bool {
+  a.red.is_near(b.red, tolerance)
+    and a.green.is_near(b.green, tolerance)
+    and a.blue.is_near(b.blue, tolerance)
+}
