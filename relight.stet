@@ -1,2 +1,57 @@
 // Recovers a surface's slopes and colors from photographs that were lit from different sides, and
 // renders it under new light.
+
+import parallel
+import ./src/fitting
+import ./src/row { Row }
+import ./src/srgb { Color }
+import ./src/stack { BadStack, Photo, Sample, Stack, Thresholds }
+
+// The relief and color of a photographed object. It keeps nothing that points into the photographs.
+pub type Surface { rows: List<Row>, width: Size, unknown_count: Size }
+
+// A slope is how far the surface rises toward the camera for each unit to the right (x) or down the
+// picture (y). The color is what the pixel shows when a photograph's lamp shines straight at it.
+pub data Relief { slope_x: F32, slope_y: F32, color: Color }
+
+pub type Pixel =
+  // The photographs don't say what this pixel's slope is.
+  | unknown
+  | known(Relief)
+  // The surface has no pixel at this position.
+  | outside
+
+// Thresholds that suit well-exposed photographs from a dark room.
+export fn default_thresholds() -> Thresholds { Thresholds {} }
+
+// Fits each pixel's slope and color. The photographs are only read, and only during this call.
+export fn Surface.fit(photos: [Photo], thresholds: Thresholds) -> Surface fails BadStack {
+  stack = Stack.new(photos, thresholds)
+  rows = parallel.filled_by(stack.height, y => fit_row(stack, y))
+  Surface { rows, width: stack.width, unknown_count: rows.sum(row => row.unknown_count()) }
+}
+
+fn fit_row(stack: Stack, y: Size) -> Row {
+  require y < stack.height
+
+  var facets = List<fitting.Facet?>(), samples = List<Sample>()
+  for x in 0..stack.width {
+    stack.read_samples(x, y, edit samples)
+    facets.push(fitting.fit(samples))
+  }
+
+  Row.of(facets)
+}
+
+export fn Surface.width(self) -> Size { @width }
+export fn Surface.height(self) -> Size { @rows.size }
+
+// How many pixels are unknown.
+export fn Surface.unknown_count(self) -> Size { @unknown_count }
+
+// What was found at column x of row y, counting from 0 at the top left.
+export fn Surface.pixel(self, x: Int, y: Int) -> Pixel {
+  if not (0 <= x < @width and 0 <= y < @rows.size) { return :outside }
+  fitting.Facet { normal, color } = @rows[y].facet(x) else return :unknown
+  :known(Relief { slope_x: -normal.x / normal.z, slope_y: -normal.y / normal.z, color })
+}
