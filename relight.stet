@@ -37,7 +37,7 @@ fn fit_row(stack: Stack, y: Size) -> Row {
   var facets = List<fitting.Facet?>(), samples = List<Sample>()
   for x in 0..stack.width {
     stack.read_samples(x, y, edit samples)
-    facets.push(fitting.fit(samples))
+    facets.push(fitting.fit(edit samples))
   }
 
   Row.of(facets)

@@ -1,5 +1,6 @@
 // Fits one pixel's slope and color to its samples, or decides that they aren't enough.
 
+import ./consensus
 import ./direction { Direction, are_independent }
 import ./least_squares { Normal }
 import ./srgb { Color }
@@ -13,18 +14,37 @@ pub data Facet { normal: Direction, color: Color }
 // it.
 const min_normal_z = 0.02
 
-// Returns the facet that the samples show, or none if the pixel is unknown.
-pub fn fit(samples: [Sample]) -> Facet? {
+// Returns the facet that the samples show, or none if the pixel is unknown. It discards the samples
+// that disagree with most of the others.
+pub fn fit(edit samples: List<Sample>) -> Facet? {
   if find_independent_trio(samples) is none { return none }
-  facet_for(least_squares.solve(samples), samples)
+  overall = least_squares.solve(samples, _ => true)
+  if samples.all(sample => consensus.agrees(overall, sample)) { return facet_for(overall, samples) }
+
+  // A suggestion carries the noise of its three samples, so it's refined before it judges the rest.
+  suggested = consensus.best_suggestion(samples)
+  refined = least_squares.solve(samples, sample => consensus.agrees(suggested, sample))
+  count = samples.size
+  samples.retain(sample => consensus.agrees(refined, sample))
+  if samples.size * 2 <= count or not confirm_each_other(samples) { return none }
+  facet_for(least_squares.solve(samples, _ => true), samples)
+}
+
+// Whether three independent lights are left whichever sample is taken away. A sample that's needed
+// for that is fitted exactly, so it would seem to agree even if it were the glint.
+fn confirm_each_other(samples: [Sample]) -> Bool {
+  trio = find_independent_trio(samples) else return false
+  trio.all(member => find_independent_trio(samples, without: member) is not none)
 }
 
 // Returns the positions of three samples whose lights are independent.
-fn find_independent_trio(samples: [Sample]) -> [Size; 3]? {
+fn find_independent_trio(samples: [Sample], without: Size? = none) -> [Size; 3]? {
   for i in 0..samples.size {
+    if without == i { continue }
     for j in i + 1..samples.size {
+      if without == j { continue }
       for k in j + 1..samples.size {
-        if are_independent(samples[i].light, samples[j].light, samples[k].light) {
+        if without != k and are_independent(samples[i].light, samples[j].light, samples[k].light) {
           return [i, j, k]
         }
       }

@@ -1,3 +1,4 @@
+import random
 import ./stack
 import ./studio { bronze, dome, ring, scaled, shading }
 
@@ -13,6 +14,11 @@ fn bronze_samples(lamps: [Direction], slope_x: F32, slope_y: F32) -> List<Sample
   lit.map(lamp => sample_of(lamp, scaled(bronze, shading(slope_x, slope_y, lamp))))
 }
 
+fn fitted(take samples: List<Sample>) -> Facet? {
+  var kept = samples
+  fit(edit kept)
+}
+
 fn is_bronze_at(found: Facet?, slope_x: F32, slope_y: F32) -> Bool {
   Facet { normal, color } = found else return false
   (-normal.x / normal.z).is_near(slope_x, 1e-3)
@@ -23,31 +29,76 @@ fn is_bronze_at(found: Facet?, slope_x: F32, slope_y: F32) -> Bool {
 test "clean samples give the true slope and color" (x: Tenths, y: Tenths) {
   (slope_x, slope_y) = (F32(x) / 10.0, F32(y) / 10.0)
   for lamps in [ring(3, 45.0), ring(3, 81.0), ring(4, 45.0), ring(12, 20.0), dome(100)] {
-    expect is_bronze_at(fit(bronze_samples(lamps, slope_x, slope_y)), slope_x, slope_y)
+    expect is_bronze_at(fitted(bronze_samples(lamps, slope_x, slope_y)), slope_x, slope_y)
   }
 }
 
 test "fewer than three samples leave a pixel unknown" {
-  expect fit(bronze_samples(ring(3, 45.0)[..each(0..3)], 0.1, 0.2)) is none
+  expect fitted(bronze_samples(ring(3, 45.0)[..each(0..3)], 0.1, 0.2)) is none
 }
 
 test "more photographs under the same two lamps don't help" {
   lamps = ring(3, 45.0)
-  expect fit(bronze_samples([0, 1, 0, 1, 1, 0].map(i => lamps[i]), 0.1, 0.2)) is none
+  expect fitted(bronze_samples([0, 1, 0, 1, 1, 0].map(i => lamps[i]), 0.1, 0.2)) is none
 }
 
 test "lamps along one arc aren't enough, even if they wobble, until one more stands aside" {
   arc = List.filled_by(30, i => Direction { x: F32(i - 15) / 15.0, y: F32(i % 2) / 100.0, z: 1.0 })
-  expect fit(bronze_samples(arc, 0.1, 0.2)) is none
+  expect fitted(bronze_samples(arc, 0.1, 0.2)) is none
 
   var lamps = copy arc
   lamps.insert(each(0, 15, 30), Direction { x: 0.0, y: 1.0, z: 1.0 })
-  expect is_bronze_at(fit(bronze_samples(lamps, 0.1, 0.2)), 0.1, 0.2)
+  expect is_bronze_at(fitted(bronze_samples(lamps, 0.1, 0.2)), 0.1, 0.2)
 }
 
 test "samples that describe the back of a surface leave the pixel unknown" {
   lamps =
     [(F32(0.0), F32(0.1)), (0.3, 0.5), (-0.3, 0.5)].map(((y, z)) => Direction { x: 1.0, y, z })
   brightness = [F32(0.9), 0.4, 0.4]
-  expect fit(List.filled_by(3, i => sample_of(lamps[i], scaled(bronze, brightness[i])))) is none
+  expect fitted(List.filled_by(3, i => sample_of(lamps[i], scaled(bronze, brightness[i])))) is none
+}
+
+// Photographs one facet, and multiplies some of its samples, as a glint or a soft shadow would.
+fn spoiled_samples(lamps: [Direction], spoiled: [Int], factor: F32) -> List<Sample> {
+  List.filled_by(lamps.size, i => {
+    scale = shading(0.1, 0.2, lamps[i]) * if spoiled.has(i) { factor } else { 1.0 }
+    sample_of(lamps[i], scaled(bronze, scale))
+  })
+}
+
+test "one faint glint or soft shadow among five or more lamps is discarded" {
+  factor = each(F32(0.3), F32(1.9))
+  for count in 5..=14 {
+    for lamp in 0..count {
+      var samples = spoiled_samples(ring(count, 45.0), [lamp], factor)
+      expect is_bronze_at(fit(edit samples), 0.1, 0.2) and samples.size == count - 1
+    }
+  }
+}
+
+test "a glint or a shadow that covers neighboring lamps is discarded" {
+  factor = each(F32(0.3), F32(1.9))
+  for (count, covered) in [(8, 2), (10, 3), (16, 5), (48, 16)] {
+    for start in 0..count {
+      spoiled = List.filled_by(covered, i => (start + i) % count)
+      expect is_bronze_at(fitted(spoiled_samples(ring(count, 45.0), spoiled, factor)), 0.1, 0.2)
+    }
+  }
+}
+
+test "four samples that disagree don't show which is wrong" {
+  expect fitted(spoiled_samples(ring(4, 45.0), [each(0..4)], 1.9)) is none
+}
+
+test "a glint that only its opposite lamp could expose leaves the pixel unknown" {
+  lamps = ring(4, 45.0) + [Direction { x: 0.0, y: 0.0, z: 1.0 }]
+  expect fitted(spoiled_samples(lamps, [each(0..4)], 1.9)) is none
+}
+
+test "samples that have nothing in common give no relief" (seed: u16) {
+  var rng = random.new(seed)
+  lamps = dome(48)
+  samples =
+    List.filled_by(48, i => sample_of(lamps[i], scaled(bronze, F32(0.05 + 1.9 * rng.float()))))
+  expect fitted(samples) is none
 }

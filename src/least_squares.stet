@@ -5,12 +5,14 @@ import ./stack { Sample }
 // A surface's normal, whose length is the surface's brightness.
 pub data Normal { x: F32, y: F32, z: F32 }
 
-// The answer only means something if three of the samples' lights are independent.
-pub simd fn solve(samples: [Sample]) -> Normal {
+// Fits the samples that are included. The answer only means something if three of their lights are
+// independent.
+pub simd fn solve(samples: [Sample], is_included: fn(Sample) -> Bool) -> Normal {
   // These are the rows of the normal equations. Forming them squares the error in a nearly flat set
   // of lights, which would be too much for an F32.
   var a = [0.0; 4], b = [0.0; 4], c = [0.0; 4]
   for sample in samples {
+    if not is_included(sample) { continue }
     var terms = [0.0; 4]
     for k in 0..4 { terms[k] = F64(sample.equation[k]) }
     (x, y, z) = (F64(sample.equation[0]), F64(sample.equation[1]), F64(sample.equation[2]))

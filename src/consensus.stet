@@ -1,0 +1,121 @@
+// Finds the normal that the most samples agree on.
+//
+// Any three samples suggest a normal, and this tries many trios side by side. Dropping the worst
+// sample again and again would be simpler, but a shadow or a glint usually covers several
+// neighboring lamps, and together they pull a fit so far that a good sample looks the worst.
+
+import random
+import ./least_squares { Normal }
+import ./stack { Equation, Sample }
+
+const lanes = 16
+
+// Ten samples have 120 trios, so up to that many every trio is tried.
+const max_trios = 128
+const max_exhaustive_count = 10
+
+// Lists the trios of 3 samples, then those that a 4th adds, and so on.
+const ordered_trios: [[u8; 3]; max_trios] = list_trios()
+
+// For more samples than that, these are positions in 256ths of their count.
+const scattered_trios: [[u8; 3]; max_trios] = scatter_trios()
+
+pub fn agrees(normal: Normal, sample: Sample) -> Bool {
+  misfit(sample.equation, normal.x, normal.y, normal.z).abs() <= 1.0
+}
+
+// How far a sample is from what a normal predicts, in tolerances.
+inline fn misfit(equation: Equation, x: F32, y: F32, z: F32) -> F32 {
+  equation[0] * x + equation[1] * y + equation[2] * z - equation[3]
+}
+
+// Returns the suggestion with the lowest cost. A sample costs its squared misfit, but never more
+// than 1, so a glint counts the same however bright it is.
+pub simd fn best_suggestion(samples: [Sample]) -> Normal {
+  require samples.size >= 3
+
+  count = samples.size
+  is_exhaustive = count <= max_exhaustive_count
+  trio_count = if is_exhaustive { count * (count - 1) * (count - 2) / 6 } else { max_trios }
+  var best = Normal { x: 0.0, y: 0.0, z: 0.0 }, best_cost = F32.infinity()
+  for first in 0..trio_count by lanes {
+    var x = [F32(0); lanes], y = [F32(0); lanes], z = [F32(0); lanes], cost = [F32(0); lanes]
+    for k in 0..lanes {
+      (a, b, c) = trio_at(min(first + k, trio_count - 1), count)
+      normal = suggestion(samples[a].equation, samples[b].equation, samples[c].equation)
+      (x[k], y[k], z[k]) = (normal.x, normal.y, normal.z)
+    }
+
+    for sample in samples {
+      for k in 0..lanes {
+        distance = misfit(sample.equation, x[k], y[k], z[k])
+        cost[k] += if distance * distance < 1.0 { distance * distance } else { 1.0 }
+      }
+    }
+
+    for k in 0..lanes {
+      if cost[k] < best_cost {
+        (best, best_cost) = (Normal { x: x[k], y: y[k], z: z[k] }, cost[k])
+      }
+    }
+
+    // Once two thirds of many samples agree, more trios would only find the same normal again.
+    if not is_exhaustive and 3.0 * best_cost < F32(count) { break }
+  }
+
+  best
+}
+
+inline fn trio_at(index: Size, count: Size) -> (Size, Size, Size) {
+  if count <= max_exhaustive_count {
+    [a, b, c] = ordered_trios[index]
+    (a, b, c)
+  } else {
+    [a, b, c] = scattered_trios[index]
+    (a * count / 256, b * count / 256, c * count / 256)
+  }
+}
+
+// The normal that fits three samples exactly. If their lights share a plane it isn't finite, and
+// then no sample agrees with it.
+inline fn suggestion(a: Equation, b: Equation, c: Equation) -> Normal {
+  (bc, ca, ab) = (cross(b, c), cross(c, a), cross(a, b))
+  scale = 1.0 / (a[0] * bc.x + a[1] * bc.y + a[2] * bc.z)
+  Normal {
+    x: (a[3] * bc.x + b[3] * ca.x + c[3] * ab.x) * scale,
+    y: (a[3] * bc.y + b[3] * ca.y + c[3] * ab.y) * scale,
+    z: (a[3] * bc.z + b[3] * ca.z + c[3] * ab.z) * scale,
+  }
+}
+
+inline fn cross(a: Equation, b: Equation) -> Normal {
+  Normal {
+    x: a[1] * b[2] - a[2] * b[1],
+    y: a[2] * b[0] - a[0] * b[2],
+    z: a[0] * b[1] - a[1] * b[0],
+  }
+}
+
+fn list_trios() -> [[u8; 3]; max_trios] {
+  var trios = [[u8(0); 3]; max_trios], at = 0
+  for c in 2..max_exhaustive_count {
+    for b in 1..c {
+      for a in 0..b {
+        trios[at] = [u8(a), u8(b), u8(c)]
+        at += 1
+      }
+    }
+  }
+
+  trios
+}
+
+// The seed is fixed, so the same photographs always give the same surface.
+fn scatter_trios() -> [[u8; 3]; max_trios] {
+  var trios = [[u8(0); 3]; max_trios], rng = random.new(1)
+  for edit trio in trios {
+    trio = [u8(rng.below(256)), u8(rng.below(256)), u8(rng.below(256))]
+  }
+
+  trios
+}
