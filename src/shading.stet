@@ -1,0 +1,110 @@
+// Works out how much light each pixel sends to the visitor.
+
+import ./direction { Direction }
+import ./row { Row }
+import ./srgb { Color }
+
+// A distant lamp. A color of 1, 1, 1 is the lamp that the photographs were taken with.
+pub data Lamp { direction: Direction, color: Color }
+
+// A color as a frame holds it, in sRGB levels.
+pub data Levels { red: u8, green: u8, blue: u8 }
+
+// Each amount of light, and the shine, has to be finite and at least 0.
+pub data Lighting {
+  lamps: [Lamp],
+  // Light that falls on every pixel alike.
+  ambient: Color,
+  // How much extra light the middle of a highlight has. 0 is matte, and 2 looks like metal.
+  shine: F32,
+  // Unknown pixels are painted in this, whatever the light.
+  unknown_color: Levels,
+}
+
+pub type BadLighting =
+  // The lamp at this index points nowhere, or has a color that's negative or isn't finite.
+  | bad_lamp(Size)
+  | bad_ambient
+  | bad_shine
+
+// A highlight is brightest where the normal points halfway between the lamp and the camera.
+data Beam { toward: Direction, halfway: Direction, color: Color }
+
+// Lighting that has been checked.
+pub type Shader { beams: List<Beam>, ambient: Color, shine: F32 }
+
+pub fn Shader.new(lighting: Lighting) -> Shader fails BadLighting {
+  if not is_light(lighting.ambient) { fail :bad_ambient }
+  if not is_amount(lighting.shine) { fail :bad_shine }
+
+  var beams = List<Beam>()
+  for index, lamp in lighting.lamps {
+    toward = lamp.direction.unit() else fail :bad_lamp(index)
+    if not is_light(lamp.color) { fail :bad_lamp(index) }
+
+    // Only a lamp that's straight behind the object has no halfway, and it lights nothing in view.
+    halfway = Direction { ..toward, z: toward.z + 1.0 }.unit() else continue
+    beams.push(Beam { toward, halfway, color: lamp.color })
+  }
+
+  Shader { beams, ambient: lighting.ambient, shine: lighting.shine }
+}
+
+fn is_light(color: Color) -> Bool {
+  is_amount(color.red) and is_amount(color.green) and is_amount(color.blue)
+}
+
+fn is_amount(amount: F32) -> Bool { amount.is_finite() and amount >= 0.0 }
+
+// Pixels are shaded this many at a time, so that their light stays in the fastest cache.
+pub const span_size = 256
+
+pub data Span {
+  red: [F32; span_size] = [0.0; span_size],
+  green: [F32; span_size] = [0.0; span_size],
+  blue: [F32; span_size] = [0.0; span_size],
+}
+
+// Puts the light from `count` pixels of a row, from `start` on, at the start of `span`.
+pub simd fn Shader.shade(self, row: Row, start: Size, count: Size, edit span: Span) {
+  require count <= span_size and start + count <= row.width()
+
+  for i in 0..count {
+    (span.red[i], span.green[i], span.blue[i]) = (@ambient.red, @ambient.green, @ambient.blue)
+  }
+
+  xs = row.normal_x[start..start + count]
+  ys = row.normal_y[start..start + count]
+  zs = row.normal_z[start..start + count]
+  for Beam { toward, halfway, color } in @beams {
+    for i in 0..count {
+      facing = xs[i] * toward.x + ys[i] * toward.y + zs[i] * toward.z
+      alignment = xs[i] * halfway.x + ys[i] * halfway.y + zs[i] * halfway.z
+      lit = if facing > 0.0 { facing } else { 0.0 }
+      strength = lit * (1.0 + @shine * highlight(alignment))
+      span.red[i] += color.red * strength
+      span.green[i] += color.green * strength
+      span.blue[i] += color.blue * strength
+    }
+  }
+
+  reds = row.red[start..start + count]
+  greens = row.green[start..start + count]
+  blues = row.blue[start..start + count]
+  for i in 0..count {
+    span.red[i] *= reds[i]
+    span.green[i] *= greens[i]
+    span.blue[i] *= blues[i]
+  }
+}
+
+// Raises the alignment to the power of 32. Small ones are cut off, since they'd add nothing that
+// shows, and the processor is very slow on the tiny numbers that they lead to.
+inline fn highlight(alignment: F32) -> F32 {
+  first = if alignment > 0.25 { alignment } else { 0.0 }
+  second = first * first
+  fourth = second * second
+  eighth = fourth * fourth
+  sixteenth = eighth * eighth
+  sixteenth * sixteenth
+}
