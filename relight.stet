@@ -3,7 +3,10 @@
 
 import parallel
 import ./src/fitting
+import ./src/painting
+import ./src/picture { BadLayout, Layout }
 import ./src/row { Row }
+import ./src/shading { BadLighting, Lighting, Shader }
 import ./src/srgb { Color }
 import ./src/stack { BadStack, Photo, Sample, Stack, Thresholds }
 
@@ -20,6 +23,8 @@ pub type Pixel =
   | known(Relief)
   // The surface has no pixel at this position.
   | outside
+
+pub type BadRender = bad_frame(BadLayout) | bad_lighting(BadLighting)
 
 // Thresholds that suit well-exposed photographs from a dark room.
 export fn default_thresholds() -> Thresholds { Thresholds {} }
@@ -54,4 +59,13 @@ export fn Surface.pixel(self, x: Int, y: Int) -> Pixel {
   if not (0 <= x < @width and 0 <= y < @rows.size) { return :outside }
   fitting.Facet { normal, color } = @rows[y].facet(x) else return :unknown
   :known(Relief { slope_x: -normal.x / normal.z, slope_y: -normal.y / normal.z, color })
+}
+
+// Draws the surface into a frame of the same width and height. It writes only the frame's pixels,
+// and nothing at all if it fails. Several threads may render one surface at once.
+export fn Surface.render(self, lighting: Lighting, layout: Layout, edit frame: [u8])
+    fails BadRender {
+  if layout.problem(@width, @rows.size, frame.size) is some(problem) { fail :bad_frame(problem) }
+  shader = Shader.new(lighting) catch problem { fail :bad_lighting(problem) }
+  painting.paint(@rows, shader, lighting.unknown_color, layout, edit frame)
 }

@@ -1,6 +1,7 @@
 import ./src/direction { Direction }
-import ./src/picture { Layout }
-import ./src/studio { bronze, dome, ring, scaled, shading }
+import ./src/picture { Format }
+import ./src/shading { Lamp, Levels }
+import ./src/studio { bronze, dome, ring, scaled }
 
 type Side = Int where 1 <= it <= 5
 
@@ -37,7 +38,7 @@ fn fit_scene(
 fn bowl_slope(position: Int) -> F32 { F32(position - 2) / 8.0 }
 
 fn bowl_under(lamp: Direction, x: Int, y: Int) -> Color {
-  scaled(bronze, shading(bowl_slope(x), bowl_slope(y), lamp))
+  scaled(bronze, studio.shading(bowl_slope(x), bowl_slope(y), lamp))
 }
 
 fn Surface.has_bowl_at(self, x: Int, y: Int) -> Bool {
@@ -94,4 +95,90 @@ test "a position beyond the edge is outside" {
   surface = fit_scene(3, 2, lamps, (x, y, lamp) => bowl_under(lamps[lamp], x, y))
   (x, y) = each((-1, 0), (0, -1), (3, 0), (0, 2), (Int.max_value(), Int.min_value()))
   expect surface.pixel(x, y) == :outside
+}
+
+const white = Color { red: 1.0, green: 1.0, blue: 1.0 }
+const marker = Levels { red: 1, green: 2, blue: 3 }
+const untouched = u8(0xA5)
+
+fn matte(lamps: [Lamp]) -> Lighting {
+  Lighting { lamps, ambient: scaled(white, 0.0), shine: 0.0, unknown_color: marker }
+}
+
+// A row of bowls, in which every seventh pixel is a pit that only two lamps reach.
+fn pitted_bowls(width: Size, height: Size) -> Surface {
+  lamps = dome(6)
+  fit_scene(width, height, lamps, (x, y, lamp) => {
+    if is_pit(x, y) and lamp >= 2 { scaled(bronze, 0.0) } else { bowl_under(lamps[lamp], x % 5, y) }
+  })
+}
+
+fn is_pit(x: Int, y: Int) -> Bool { (x + y) % 7 == 1 }
+
+// Renders into a frame that's full of `untouched`, and compares each byte with a plain model.
+fn expect_true_picture(
+  width: Size,
+  height: Size,
+  format: Format,
+  padding: Size,
+  spare: Size,
+  lamp: Direction,
+) {
+  channels = format.name.bytes
+  stride = width * channels.size + padding
+  var frame = List.filled(stride * height - padding + spare, untouched)
+  lighting = matte([Lamp { direction: lamp, color: white }])
+  pitted_bowls(width, height).render(lighting, Layout { width, height, stride, format }, edit frame)
+
+  for at, byte in frame {
+    (x, y) = (at % stride / channels.size, at / stride)
+    channel = "rgba".find(channels[at % stride % channels.size])
+      else panic("a format is named for its bytes")
+    if x >= width or y >= height {
+      expect byte == untouched
+    } else if channel == 3 {
+      expect byte == 255
+    } else if is_pit(x, y) {
+      expect byte == [marker.red, marker.green, marker.blue][channel]
+    } else {
+      color = bowl_under(lamp, x % 5, y)
+      expect srgb.decode(byte).is_near([color.red, color.green, color.blue][channel], 0.012)
+    }
+  }
+}
+
+test "a new light gives the picture that a camera would take, and leaves the padding alone" (
+  width: Side,
+  height: Side,
+  format: Format,
+  padding: u8,
+  spare: u8,
+  lamp_x: i8,
+  lamp_y: i8,
+) {
+  lamp = Direction { x: F32(lamp_x), y: F32(lamp_y), z: 10.0 }
+  expect_true_picture(width, height, format, padding, spare, lamp)
+}
+
+test "rows of any length are painted to their end" {
+  lamp = Direction { x: 1.0, y: -1.0, z: 1.0 }
+  expect_true_picture(each(255, 256, 257, 531), 2, each(Format.rgb, Format.bgra), 1, 0, lamp)
+}
+
+test "a render that's refused changes nothing" {
+  surface = pitted_bowls(2, 2)
+  layout = Layout { width: 2, height: 2, stride: 8, format: :rgba }
+  var frame = List.filled(16, untouched)
+  expect surface.render(matte([]), Layout { ..layout, stride: 9 }, edit frame) fails :bad_frame(
+    :buffer_too_small
+  )
+  expect surface.render(matte([]), Layout { ..layout, height: 1 }, edit frame) fails :bad_frame(
+    :different_size
+  )
+  expect surface.render(
+    Lighting { ..matte([]), shine: -1.0 },
+    layout,
+    edit frame,
+  ) fails :bad_lighting(:bad_shine)
+  expect frame.all(byte => byte == untouched)
 }

@@ -32,7 +32,7 @@ pub type BadLayout =
   | stride_too_small
   // The buffer ends before the last pixel does.
   | buffer_too_small
-  // The width or the height differs from the first photograph's.
+  // The width or the height differs from the first photograph's, which is also the surface's.
   | different_size
 
 // Whether this is a picture of the given size, whose rows lie apart in a buffer of `size` bytes.
