@@ -1,0 +1,180 @@
+// Tests the built library as the exhibit uses it, on photographs with shadows, glints and noise.
+#include <math.h>
+#include <pthread.h>
+#include <stdio.h>
+#include <stdlib.h>
+#include <string.h>
+#include <sys/mman.h>
+#include <unistd.h>
+#include "coin.h"
+
+#define CHECK(condition) \
+  ((condition) ? (void)0 : (fprintf(stderr, "checks.c:%d: %s\n", __LINE__, #condition), exit(1)))
+
+enum { SIZE = 301, ROW_SIZE = SIZE * 4, STRIDE = ROW_SIZE + 13, FRAME_SIZE = (SIZE - 1) * STRIDE + ROW_SIZE };
+enum { UNTOUCHED = 0xA5, VISITOR_COUNT = 4 };
+
+static const relight_Layout FRAME = {.width = SIZE, .height = SIZE, .stride = STRIDE, .format = relight_Format_bgra};
+
+static relight_SurfaceOrBadStack try_fit(const relight_Photo *photos, int count) {
+  relight_Thresholds thresholds = relight_default_thresholds();
+  return relight_Surface_fit((relight_PhotoSlice){photos, count}, &thresholds);
+}
+
+static relight_Surface fit(const relight_Photo *photos, int count) {
+  relight_SurfaceOrBadStack fitted = try_fit(photos, count);
+  CHECK(fitted.kind == relight_SurfaceOrBadStack_ok);
+  return fitted.ok;
+}
+
+static void render(const relight_Surface *surface, float lamp_x, uint8_t *frame) {
+  relight_Lamp lamp = {.direction = {lamp_x, 0.3f, 0.5f}, .color = {1, 1, 1}};
+  relight_Lighting lighting = {.lamps = {&lamp, 1}, .shine = 2, .unknown_color = {1, 2, 3}};
+  memset(frame, UNTOUCHED, FRAME_SIZE);
+  relight_MutableBytes bytes = {frame, FRAME_SIZE};
+  CHECK(relight_Surface_render(surface, &lighting, &FRAME, bytes).kind == relight_NothingOrBadRender_ok);
+}
+
+static double degrees_between(relight_Relief a, relight_Relief b) {
+  double dot = 1.0 + (double)a.slope_x * b.slope_x + (double)a.slope_y * b.slope_y;
+  double lengths = hypot(1, hypot(a.slope_x, a.slope_y)) * hypot(1, hypot(b.slope_x, b.slope_y));
+  return acos(fmin(dot / lengths, 1)) * 180 / M_PI;
+}
+
+// The limits are the mean error in degrees, and the shares of the metal that may be unknown, or
+// wrong by more than 10 degrees.
+static void check_recovery(const Coin *coin, int count, double max_mean, double max_unknown, double max_wrong) {
+  relight_Photo *photos = coin_photograph(coin, count);
+  relight_Surface surface = fit(photos, count);
+  photos_free(photos, count);
+
+  double cloth = 0, known = 0, unknown = 0, wrong = 0, degrees = 0, color_error = 0;
+  for (int at = 0; at < SIZE * SIZE; at++) {
+    relight_Pixel pixel = relight_Surface_pixel(&surface, at % SIZE, at / SIZE);
+    if (!coin->is_metal[at]) {
+      CHECK(pixel.kind == relight_Pixel_unknown);
+      cloth++;
+    } else if (pixel.kind == relight_Pixel_unknown) {
+      unknown++;
+    } else {
+      relight_Color found = pixel.known.color, truth = coin->relief[at].color;
+      double error = degrees_between(pixel.known, coin->relief[at]);
+      known++, degrees += error, wrong += error > 10;
+      color_error += fabs(found.red - truth.red) + fabs(found.green - truth.green) + fabs(found.blue - truth.blue);
+    }
+  }
+
+  double metal = known + unknown;
+  printf("%d photographs: mean error %.2f degrees, %.2f%% unknown, %.3f%% wrong, color error %.4f\n", count,
+         degrees / known, 100 * unknown / metal, 100 * wrong / metal, color_error / known / 3);
+  CHECK(relight_Surface_unknown_count(&surface) == cloth + unknown);
+  CHECK(degrees / known <= max_mean && unknown / metal <= max_unknown && wrong / metal <= max_wrong);
+  CHECK(color_error / known / 3 <= 0.005);
+  relight_drop_Surface(&surface);
+}
+
+// Copies bytes to memory that ends at a page which can't be touched, so that an overrun crashes.
+static uint8_t *fenced_copy(const uint8_t *bytes, size_t size, int protection) {
+  size_t page = sysconf(_SC_PAGESIZE), room = (size + page - 1) / page * page;
+  uint8_t *start = mmap(NULL, room + page, PROT_READ | PROT_WRITE, MAP_PRIVATE | MAP_ANONYMOUS, -1, 0);
+  CHECK(start != MAP_FAILED);
+  memcpy(start + room - size, bytes, size);
+  CHECK(mprotect(start, room, protection) == 0 && mprotect(start + room, page, PROT_NONE) == 0);
+  return start + room - size;
+}
+
+static void check_only_pixels_are_written(const relight_Photo *photos, int count) {
+  relight_Photo *locked = allocate(count, sizeof *locked);
+  for (int i = 0; i < count; i++) {
+    locked[i] = photos[i];
+    locked[i].pixels.size = (SIZE - 1) * photos[i].layout.stride + SIZE * 3;
+    locked[i].pixels.data = fenced_copy(photos[i].pixels.data, locked[i].pixels.size, PROT_READ);
+  }
+
+  static const uint8_t blank[FRAME_SIZE];
+  uint8_t *frame = fenced_copy(blank, FRAME_SIZE, PROT_READ | PROT_WRITE);
+  relight_Surface surface = fit(locked, count);
+  for (int lamp_x = -1; lamp_x <= 1; lamp_x++) {
+    render(&surface, lamp_x, frame);
+    for (int at = 0; at < FRAME_SIZE; at++) {
+      relight_Pixel pixel = relight_Surface_pixel(&surface, at % STRIDE / 4, at / STRIDE);
+      int channel = at % STRIDE % 4;
+      if (at % STRIDE >= ROW_SIZE) CHECK(frame[at] == UNTOUCHED);
+      else if (channel == 3) CHECK(frame[at] == 255);
+      else if (pixel.kind == relight_Pixel_unknown) CHECK(frame[at] == 3 - channel);
+    }
+  }
+  relight_drop_Surface(&surface);
+  free(locked);
+}
+
+typedef struct {
+  const relight_Surface *surface;
+  float lamp_x;
+  uint8_t expected[FRAME_SIZE], frame[FRAME_SIZE];
+} Visitor;
+
+static void *visit(void *argument) {
+  Visitor *visitor = argument;
+  for (int i = 0; i < 20; i++) {
+    render(visitor->surface, visitor->lamp_x, visitor->frame);
+    CHECK(memcmp(visitor->frame, visitor->expected, FRAME_SIZE) == 0);
+  }
+  return NULL;
+}
+
+// Visitors who share a surface each get the picture that a fit and a render on one core give.
+static void check_threads(const relight_Photo *photos, int count) {
+  static Visitor visitors[VISITOR_COUNT];
+  relight_Surface shared = fit(photos, count);
+  relight_limit_threads(1);
+  relight_Surface alone = fit(photos, count);
+  for (int i = 0; i < VISITOR_COUNT; i++) {
+    visitors[i].surface = &shared;
+    visitors[i].lamp_x = i - 1.5f;
+    render(&alone, visitors[i].lamp_x, visitors[i].expected);
+  }
+
+  relight_limit_threads(4);
+  pthread_t threads[VISITOR_COUNT];
+  for (int i = 0; i < VISITOR_COUNT; i++) CHECK(pthread_create(&threads[i], NULL, visit, &visitors[i]) == 0);
+  for (int i = 0; i < VISITOR_COUNT; i++) CHECK(pthread_join(threads[i], NULL) == 0);
+  relight_drop_Surface(&shared);
+  relight_drop_Surface(&alone);
+}
+
+static void check_refusals(const relight_Photo *good) {
+  CHECK(try_fit(NULL, 0).failed.kind == relight_BadStack_no_photos);
+
+  relight_Photo photos[3] = {good[0], good[1], good[2]};
+  photos[2].layout.stride = INT64_MAX;
+  relight_SurfaceOrBadStack fitted = try_fit(photos, 3);
+  CHECK(fitted.kind == relight_SurfaceOrBadStack_failed && fitted.failed.kind == relight_BadStack_bad_photo);
+  CHECK(fitted.failed.bad_photo.index == 2 && fitted.failed.bad_photo.problem == relight_BadLayout_buffer_too_small);
+
+  photos[1].light.y = NAN;
+  fitted = try_fit(photos, 3);
+  CHECK(fitted.kind == relight_SurfaceOrBadStack_failed && fitted.failed.kind == relight_BadStack_bad_light);
+  CHECK(fitted.failed.bad_light == 1);
+
+  relight_Surface surface = fit(good, 3);
+  relight_Lighting dark = {0};
+  relight_NothingOrBadRender drawn = relight_Surface_render(&surface, &dark, &FRAME, (relight_MutableBytes){NULL, 0});
+  CHECK(drawn.kind == relight_NothingOrBadRender_failed && drawn.failed.kind == relight_BadRender_bad_frame);
+  relight_drop_Surface(&surface);
+}
+
+int main(void) {
+  Coin coin = coin_strike(SIZE);
+  check_recovery(&coin, 8, 0.7, 0.001, 0.0005);
+  check_recovery(&coin, 12, 0.5, 0.0001, 0);
+  check_recovery(&coin, 24, 0.3, 0, 0);
+  check_recovery(&coin, 100, 0.2, 0, 0);
+
+  relight_Photo *photos = coin_photograph(&coin, 12);
+  check_only_pixels_are_written(photos, 12);
+  check_threads(photos, 12);
+  check_refusals(photos);
+  photos_free(photos, 12);
+  coin_free(&coin);
+}
