@@ -15,3 +15,6 @@ test "$(wc -c < dist/coin.ppm)" -eq $((16 + 1536 * 512 * 3))
 
 compile checks
 dist/checks
+
+compile timing
+dist/timing 1080 24
