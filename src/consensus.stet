@@ -24,13 +24,29 @@ pub fn agrees(normal: Normal, sample: Sample) -> Bool {
   misfit(sample.equation, normal.x, normal.y, normal.z).abs() <= 1.0
 }
 
-// How far a sample is from what a normal predicts, in tolerances.
+// Whether too many samples agree with a normal for that to be chance. It takes a majority, unless
+// the others look like a sheen, which only ever adds light.
+pub fn is_convincing(normal: Normal, samples: [Sample]) -> Bool {
+  agreeing = samples.count(sample => agrees(normal, sample))
+  if agreeing * 2 > samples.size { return true }
+
+  darker = samples.count(sample => misfit(sample.equation, normal.x, normal.y, normal.z) > 1.0)
+  agreeing >= 6 and agreeing * 4 > samples.size and darker * 2 < agreeing
+}
+
+// How much darker a sample is than a normal predicts, in tolerances.
 inline fn misfit(equation: Equation, x: F32, y: F32, z: F32) -> F32 {
   equation[0] * x + equation[1] * y + equation[2] * z - equation[3]
 }
 
-// Returns the suggestion with the lowest cost. A sample costs its squared misfit, but never more
-// than 1, so a glint counts the same however bright it is.
+// A sample that disagrees has a fixed cost, so a glint counts the same however bright it is. One
+// that's too dark costs more, since a broad sheen can brighten most of a pixel's samples, and the
+// matte surface is then the one beneath them.
+inline fn cost_of(distance: F32) -> F32 {
+  if distance * distance < 1.0 { distance * distance } else if distance > 0.0 { 1.5 } else { 1.0 }
+}
+
+// Returns the normal with the lowest cost, among those that the trios suggest.
 pub simd fn best_suggestion(samples: [Sample]) -> Normal {
   require samples.size >= 3
 
@@ -48,8 +64,7 @@ pub simd fn best_suggestion(samples: [Sample]) -> Normal {
 
     for sample in samples {
       for k in 0..lanes {
-        distance = misfit(sample.equation, x[k], y[k], z[k])
-        cost[k] += if distance * distance < 1.0 { distance * distance } else { 1.0 }
+        cost[k] += cost_of(misfit(sample.equation, x[k], y[k], z[k]))
       }
     }
 

@@ -15,7 +15,7 @@ pub data Facet { normal: Direction, color: Color }
 const min_normal_z = 0.02
 
 // Returns the facet that the samples show, or none if the pixel is unknown. It discards the samples
-// that disagree with most of the others.
+// that the others contradict.
 pub fn fit(edit samples: List<Sample>) -> Facet? {
   if find_independent_trio(samples) is none { return none }
   overall = least_squares.solve(samples, _ => true)
@@ -24,9 +24,10 @@ pub fn fit(edit samples: List<Sample>) -> Facet? {
   // A suggestion carries the noise of its three samples, so it's refined before it judges the rest.
   suggested = consensus.best_suggestion(samples)
   refined = least_squares.solve(samples, sample => consensus.agrees(suggested, sample))
-  count = samples.size
+  if not consensus.is_convincing(refined, samples) { return none }
+
   samples.retain(sample => consensus.agrees(refined, sample))
-  if samples.size * 2 <= count or not confirm_each_other(samples) { return none }
+  if not confirm_each_other(samples) { return none }
   facet_for(least_squares.solve(samples, _ => true), samples)
 }
 

@@ -102,3 +102,13 @@ test "samples that have nothing in common give no relief" (seed: u16) {
     List.filled_by(48, i => sample_of(lamps[i], scaled(bronze, F32(0.05 + 1.9 * rng.float()))))
   expect fitted(samples) is none
 }
+
+test "a matte surface is found beneath a sheen that brightens most of its samples" {
+  lamps = dome(48)
+  samples = List.filled_by(48, i => {
+    sheen = if i < 20 { F32(0.0) } else { 0.3 + F32(i * 7 % 11) / 10.0 }
+    sample_of(lamps[i], scaled(bronze, shading(0.1, 0.2, lamps[i]) + sheen))
+  })
+
+  expect is_bronze_at(fitted(samples), 0.1, 0.2)
+}

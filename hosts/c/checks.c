@@ -41,9 +41,12 @@ static double degrees_between(relight_Relief a, relight_Relief b) {
   return acos(fmin(dot / lengths, 1)) * 180 / M_PI;
 }
 
-// The limits are the mean error in degrees, and the shares of the metal that may be unknown, or
-// wrong by more than 10 degrees.
-static void check_recovery(const Coin *coin, int count, double max_mean, double max_unknown, double max_wrong) {
+typedef struct {
+  double degrees, color;  // The mean errors of the known pixels.
+  double unknown, wrong;  // The shares of the metal that are unknown, and over 10 degrees off.
+} Limits;
+
+static void check_recovery(const Coin *coin, int count, Limits limits) {
   relight_Photo *photos = coin_photograph(coin, count);
   relight_Surface surface = fit(photos, count);
   photos_free(photos, count);
@@ -68,8 +71,8 @@ static void check_recovery(const Coin *coin, int count, double max_mean, double 
   printf("%d photographs: mean error %.2f degrees, %.2f%% unknown, %.3f%% wrong, color error %.4f\n", count,
          degrees / known, 100 * unknown / metal, 100 * wrong / metal, color_error / known / 3);
   CHECK(relight_Surface_unknown_count(&surface) == cloth + unknown);
-  CHECK(degrees / known <= max_mean && unknown / metal <= max_unknown && wrong / metal <= max_wrong);
-  CHECK(color_error / known / 3 <= 0.005);
+  CHECK(degrees / known <= limits.degrees && unknown / metal <= limits.unknown && wrong / metal <= limits.wrong);
+  CHECK(color_error / known / 3 <= limits.color);
   relight_drop_Surface(&surface);
 }
 
@@ -166,10 +169,15 @@ static void check_refusals(const relight_Photo *good) {
 
 int main(void) {
   Coin coin = coin_strike(SIZE);
-  check_recovery(&coin, 8, 0.7, 0.001, 0.0005);
-  check_recovery(&coin, 12, 0.5, 0.0001, 0);
-  check_recovery(&coin, 24, 0.3, 0, 0);
-  check_recovery(&coin, 100, 0.2, 0, 0);
+  check_recovery(&coin, 8, (Limits){.degrees = 0.7, .color = 0.005, .unknown = 0.001, .wrong = 0.0005});
+  check_recovery(&coin, 12, (Limits){.degrees = 0.5, .color = 0.005, .unknown = 0.0001});
+  check_recovery(&coin, 24, (Limits){.degrees = 0.3, .color = 0.005});
+  check_recovery(&coin, 100, (Limits){.degrees = 0.2, .color = 0.005});
+
+  Coin satin = coin;  // Its sheen is so broad that it touches most of a pixel's samples.
+  satin.glint_strength = 0.4f;
+  satin.glint_sharpness = 20;
+  check_recovery(&satin, 24, (Limits){.degrees = 1.2, .color = 0.04, .unknown = 0.001, .wrong = 0.002});
 
   relight_Photo *photos = coin_photograph(&coin, 12);
   check_only_pixels_are_written(photos, 12);

@@ -47,7 +47,7 @@ static relight_Color color_at(float x, float y, float height) {
 Coin coin_strike(int size) {
   size_t area = (size_t)size * size;
   Coin coin = {size, allocate(area, sizeof(float)), allocate(area, sizeof(relight_Relief)),
-               allocate(area, sizeof(bool))};
+               allocate(area, sizeof(bool)), .glint_strength = 1.2f, .glint_sharpness = 120};
   for (size_t at = 0; at < area; at++) {
     float x = (at % size + 0.5f) * 2 / size - 1, y = (at / size + 0.5f) * 2 / size - 1;
     if (hypotf(x, y) > RADIUS || hole_distance(x, y) < 0) continue;
@@ -101,7 +101,7 @@ static relight_Photo take_photo(const Coin *coin, relight_Direction lamp, uint32
       float matte = 0.02f * length, glint = 0;  // Stray light keeps the shadows from being black.
       if (coin->is_metal[at] && facing > 0 && !is_shadowed(coin, column, row, lamp)) {
         matte = facing;
-        glint = 1.2f * powf((facing + 1 / length) / sqrtf(2 + 2 * lamp.z), 120);
+        glint = coin->glint_strength * powf((facing + 1 / length) / sqrtf(2 + 2 * lamp.z), coin->glint_sharpness);
       }
 
       uint8_t *pixel = pixels + row * stride + 3 * column;

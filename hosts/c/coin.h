@@ -9,6 +9,7 @@ typedef struct {
   float *height;           // In pixels, toward the camera.
   relight_Relief *relief;  // The truth that a fit should find.
   bool *is_metal;
+  float glint_strength, glint_sharpness;
 } Coin;
 
 Coin coin_strike(int size);
