@@ -1,8 +1,8 @@
 // Writes a lit surface into the caller's frame buffer.
 
 import ./picture { Format, Layout }
-import ./row { Row }
-import ./shading { Levels, Shader, Span, span_size }
+import ./row { Row, lanes }
+import ./shading { Levels, Shader }
 import ./srgb
 
 pub fn paint(rows: [Row], shader: Shader, unknown_color: Levels, layout: Layout, edit frame: [u8]) {
@@ -17,29 +17,43 @@ pub fn paint(rows: [Row], shader: Shader, unknown_color: Levels, layout: Layout,
   })
 }
 
-fn paint_row(row: Row, shader: Shader, unknown_color: Levels, format: Format, edit pixels: [u8]) {
+simd fn paint_row(
+  row: Row,
+  shader: Shader,
+  unknown_color: Levels,
+  format: Format,
+  edit pixels: [u8],
+) {
   require pixels.size == row.width() * format.pixel_size()
 
-  var span = Span {}
-  for start in 0..row.width() by span_size {
-    count = min(span_size, row.width() - start)
-    shader.shade(row, start, count, edit span)
-    for i in 0..count {
-      levels = if row.is_known[start + i] {
+  (pixel_size, red_offset) = (format.pixel_size(), format.red_offset())
+  for index, block in row.blocks {
+    row.blocks.prefetch(index + 6)  // A large surface is far bigger than the caches.
+    light = shader.shade(block)
+    var red = [srgb.Step(0); lanes], green = [srgb.Step(0); lanes], blue = [srgb.Step(0); lanes]
+    for k in 0..lanes {
+      red[k] = srgb.step_of(light.red[k])
+      green[k] = srgb.step_of(light.green[k])
+      blue[k] = srgb.step_of(light.blue[k])
+    }
+
+    start = index * lanes
+    for k in 0..min(lanes, row.width() - start) {
+      levels = if row.is_known[start + k] {
         Levels {
-          red: srgb.encode(span.red[i]),
-          green: srgb.encode(span.green[i]),
-          blue: srgb.encode(span.blue[i]),
+          red: srgb.level_of(red[k]),
+          green: srgb.level_of(green[k]),
+          blue: srgb.level_of(blue[k]),
         }
       } else {
         unknown_color
       }
 
-      at = (start + i) * format.pixel_size()
-      pixels[at + format.red_offset()] = levels.red
+      at = (start + k) * pixel_size
+      pixels[at + red_offset] = levels.red
       pixels[at + 1] = levels.green
-      pixels[at + 2 - format.red_offset()] = levels.blue
-      if format.pixel_size() == 4 { pixels[at + 3] = 255 }
+      pixels[at + 2 - red_offset] = levels.blue
+      if pixel_size == 4 { pixels[at + 3] = 255 }
     }
   }
 }

@@ -4,33 +4,41 @@ import ./direction { Direction }
 import ./fitting { Facet }
 import ./srgb { Color }
 
-// Each part of a facet has a list of its own, so that shading can load many pixels at once. An
-// unknown pixel has zeros in all of them.
-pub type Row {
-  pub readonly is_known: List<Bool>,
-  pub readonly normal_x: List<F32>,
-  pub readonly normal_y: List<F32>,
-  pub readonly normal_z: List<F32>,
-  pub readonly red: List<F32>,
-  pub readonly green: List<F32>,
-  pub readonly blue: List<F32>,
+pub const lanes = 16
+
+// One number for each of a block's pixels.
+pub type Lanes = [F32; lanes]
+
+pub data Colors {
+  red: Lanes = [0.0; lanes],
+  green: Lanes = [0.0; lanes],
+  blue: Lanes = [0.0; lanes],
 }
 
-const blank = Facet {
-  normal: Direction { x: 0.0, y: 0.0, z: 0.0 },
-  color: Color { red: 0.0, green: 0.0, blue: 0.0 },
+// Neighboring facets, laid out so that they can all be shaded at once. An unknown pixel has zeros
+// here, as does a lane past the end of the row.
+pub data Block {
+  normal_x: Lanes = [0.0; lanes],
+  normal_y: Lanes = [0.0; lanes],
+  normal_z: Lanes = [0.0; lanes],
+  colors: Colors = Colors {},
 }
+
+pub type Row { pub readonly is_known: List<Bool>, pub readonly blocks: List<Block> }
 
 pub fn Row.of(facets: [Facet?]) -> Row {
-  Row {
-    is_known: facets.map(facet => facet is not none),
-    normal_x: facets.map(facet => (facet else blank).normal.x),
-    normal_y: facets.map(facet => (facet else blank).normal.y),
-    normal_z: facets.map(facet => (facet else blank).normal.z),
-    red: facets.map(facet => (facet else blank).color.red),
-    green: facets.map(facet => (facet else blank).color.green),
-    blue: facets.map(facet => (facet else blank).color.blue),
+  var blocks = List.filled(facets.size.ceil_div(lanes), Block {})
+  for x, facet in facets {
+    Facet { normal, color } = facet else continue
+    edit block = blocks[x / lanes]
+    k = x % lanes
+    (block.normal_x[k], block.normal_y[k], block.normal_z[k]) = (normal.x, normal.y, normal.z)
+    block.colors.red[k] = color.red
+    block.colors.green[k] = color.green
+    block.colors.blue[k] = color.blue
   }
+
+  Row { is_known: facets.map(facet => facet is not none), blocks }
 }
 
 pub fn Row.width(self) -> Size { @is_known.size }
@@ -39,9 +47,11 @@ pub fn Row.facet(self, x: Size) -> Facet? {
   require x < @width()
 
   if not @is_known[x] { return none }
+  Block { normal_x, normal_y, normal_z, colors } = @blocks[x / lanes]
+  k = x % lanes
   Facet {
-    normal: Direction { x: @normal_x[x], y: @normal_y[x], z: @normal_z[x] },
-    color: Color { red: @red[x], green: @green[x], blue: @blue[x] },
+    normal: Direction { x: normal_x[k], y: normal_y[k], z: normal_z[k] },
+    color: Color { red: colors.red[k], green: colors.green[k], blue: colors.blue[k] },
   }
 }
 

@@ -1,7 +1,7 @@
 // Works out how much light each pixel sends to the visitor.
 
 import ./direction { Direction }
-import ./row { Row }
+import ./row { Block, Colors, lanes }
 import ./srgb { Color }
 
 // A distant lamp. A color of 1, 1, 1 is the lamp that the photographs were taken with.
@@ -56,46 +56,29 @@ fn is_light(color: Color) -> Bool {
 
 fn is_amount(amount: F32) -> Bool { amount.is_finite() and amount >= 0.0 }
 
-// Pixels are shaded this many at a time, so that their light stays in the fastest cache.
-pub const span_size = 256
-
-pub data Span {
-  red: [F32; span_size] = [0.0; span_size],
-  green: [F32; span_size] = [0.0; span_size],
-  blue: [F32; span_size] = [0.0; span_size],
-}
-
-// Puts the light from `count` pixels of a row, from `start` on, at the start of `span`.
-pub simd fn Shader.shade(self, row: Row, start: Size, count: Size, edit span: Span) {
-  require count <= span_size and start + count <= row.width()
-
-  for i in 0..count {
-    (span.red[i], span.green[i], span.blue[i]) = (@ambient.red, @ambient.green, @ambient.blue)
-  }
-
-  xs = row.normal_x[start..start + count]
-  ys = row.normal_y[start..start + count]
-  zs = row.normal_z[start..start + count]
+// Returns the light from each of a block's pixels.
+pub inline fn Shader.shade(self, block: Block) -> Colors {
+  var red = [@ambient.red; lanes], green = [@ambient.green; lanes], blue = [@ambient.blue; lanes]
   for Beam { toward, halfway, color } in @beams {
-    for i in 0..count {
-      facing = xs[i] * toward.x + ys[i] * toward.y + zs[i] * toward.z
-      alignment = xs[i] * halfway.x + ys[i] * halfway.y + zs[i] * halfway.z
+    for k in 0..lanes {
+      (x, y, z) = (block.normal_x[k], block.normal_y[k], block.normal_z[k])
+      facing = x * toward.x + y * toward.y + z * toward.z
+      alignment = x * halfway.x + y * halfway.y + z * halfway.z
       lit = if facing > 0.0 { facing } else { 0.0 }
       strength = lit * (1.0 + @shine * highlight(alignment))
-      span.red[i] += color.red * strength
-      span.green[i] += color.green * strength
-      span.blue[i] += color.blue * strength
+      red[k] += color.red * strength
+      green[k] += color.green * strength
+      blue[k] += color.blue * strength
     }
   }
 
-  reds = row.red[start..start + count]
-  greens = row.green[start..start + count]
-  blues = row.blue[start..start + count]
-  for i in 0..count {
-    span.red[i] *= reds[i]
-    span.green[i] *= greens[i]
-    span.blue[i] *= blues[i]
+  for k in 0..lanes {
+    red[k] *= block.colors.red[k]
+    green[k] *= block.colors.green[k]
+    blue[k] *= block.colors.blue[k]
   }
+
+  Colors { red, green, blue }
 }
 
 // Raises the alignment to the power of 32. Small ones are cut off, since they'd add nothing that

@@ -1,4 +1,5 @@
 import ./fitting { Facet }
+import ./row { Row }
 import ./studio { bronze, scaled }
 
 const white = Color { red: 1.0, green: 1.0, blue: 1.0 }
@@ -21,10 +22,9 @@ fn lamp_toward(x: F32, y: F32, z: F32) -> Lamp {
 // Whether a bronze facet that leans to the right sends this much light to the visitor.
 fn shows(lighting: Lighting, expected: Color) -> Bool {
   facet: Facet? = Facet { normal: Direction { x: 0.6, y: 0.0, z: 0.8 }, color: bronze }
-  var span = Span {}
-  Shader.new(lighting).shade(Row.of([none, facet]), 1, 1, edit span)
+  seen = Shader.new(lighting).shade(Row.of([none, facet]).blocks[0])
   studio.is_near(
-    Color { red: span.red[0], green: span.green[0], blue: span.blue[0] },
+    Color { red: seen.red[1], green: seen.green[1], blue: seen.blue[1] },
     expected,
     1e-4,
   )

@@ -11,10 +11,17 @@ const level_of_step: [u8; light_steps + 1] = encoding_table()
 
 pub fn decode(level: u8) -> F32 { light_of_level[level] }
 
+pub fn encode(light: F32) -> u8 { level_of(step_of(light)) }
+
+// Encoding has two halves, since only the first can be done for many pixels at once.
+pub type Step = i32 where 0 <= it <= light_steps
+
 // Light that's brighter than white comes out as white.
-pub fn encode(light: F32) -> u8 {
-  level_of_step[(light * F32(light_steps) + 0.5).to_int_clamped(0, light_steps)]
+pub inline fn step_of(light: F32) -> Step {
+  i32((light * F32(light_steps) + 0.5).to_int_clamped(0, light_steps))
 }
+
+pub inline fn level_of(step: Step) -> u8 { level_of_step[step] }
 
 fn decoding_table() -> [F32; 256] {
   var lights = [F32(0); 256]
