@@ -2,16 +2,19 @@
 // renders it under new light.
 
 import parallel
+import ./src/direction { GridDirection, are_independent }
 import ./src/fitting
 import ./src/painting
 import ./src/picture { BadLayout, Layout }
 import ./src/row { Row }
 import ./src/shading { BadLighting, Lighting, Shader }
 import ./src/srgb { Color }
-import ./src/stack { BadStack, Photo, Sample, Stack, Thresholds }
+import ./src/stack { BadStack, Photo, Sample, Stack, Thresholds, has_usable }
 
 // The relief and color of a photographed object. It keeps nothing that points into the photographs.
 pub type Surface { rows: List<Row>, width: Size, unknown_count: Size }
+  claim every row in @rows { row.width() == @width }
+  claim @unknown_count == @rows.sum(row => row.unknown_count())
 
 // A slope is how far the surface rises toward the camera for each unit to the right (x) or down the
 // picture (y). The color is what the pixel shows when a photograph's lamp shines straight at it.
@@ -31,16 +34,51 @@ export fn default_thresholds() -> Thresholds { Thresholds {} }
 
 // Fits each pixel's slope and color. The photographs are only read, and only during this call.
 export fn Surface.fit(photos: [Photo], thresholds: Thresholds) -> Surface fails BadStack {
+  claim if succeeds {
+    result.width() == photos[0].layout.width and result.height() == photos[0].layout.height
+  }
+
+  claim if succeeds {
+    every y in 0..result.height() {
+      every x in 0..result.width() {
+        has_three_lights(photos, thresholds, x, y) or result.pixel(x, y) is :unknown
+      }
+    }
+  }
+
   stack = Stack.new(photos, thresholds)
   rows = parallel.filled_by(stack.height, y => fit_row(stack, y))
   Surface { rows, width: stack.width, unknown_count: rows.sum(row => row.unknown_count()) }
 }
 
+// Whether a pixel has usable samples from three independent directions.
+spec fn has_three_lights(photos: [Photo], thresholds: Thresholds, x: Int, y: Int) -> Bool {
+  any a: GridDirection {
+    any b: GridDirection {
+      any c: GridDirection {
+        are_independent(a, b, c)
+          and has_usable(photos, thresholds, x, y, a)
+          and has_usable(photos, thresholds, x, y, b)
+          and has_usable(photos, thresholds, x, y, c)
+      }
+    }
+  }
+}
+
 fn fit_row(stack: Stack, y: Size) -> Row {
   require y < stack.height
+  claim result.width() == stack.width
+  claim every x in 0..stack.width {
+    if result.is_known[x] { has_three_lights(stack.photos, stack.thresholds, x, y) }
+  }
 
   var facets = List<fitting.Facet?>(), samples = List<Sample>()
   for x in 0..stack.width {
+    invariant facets.size == x
+    invariant every done in 0..x {
+      facets[done] is none or has_three_lights(stack.photos, stack.thresholds, done, y)
+    }
+
     stack.read_samples(x, y, edit samples)
     facets.push(fitting.fit(edit samples))
   }
@@ -52,10 +90,21 @@ export fn Surface.width(self) -> Size { @width }
 export fn Surface.height(self) -> Size { @rows.size }
 
 // How many pixels are unknown.
-export fn Surface.unknown_count(self) -> Size { @unknown_count }
+export fn Surface.unknown_count(self) -> Size {
+  claim result == @rows.sum(row => row.is_known.count(is_known => not is_known))
+
+  @unknown_count
+}
 
 // What was found at column x of row y, counting from 0 at the top left.
 export fn Surface.pixel(self, x: Int, y: Int) -> Pixel {
+  // With Surface's own claims, this makes the count that of the pixels that are reported unknown.
+  claim if 0 <= x < @width and 0 <= y < @rows.size {
+    if @rows[y].is_known[x] { result is :known(_) } else { result is :unknown }
+  } else {
+    result is :outside
+  }
+
   if not (0 <= x < @width and 0 <= y < @rows.size) { return :outside }
   fitting.Facet { normal, color } = @rows[y].facet(x) else return :unknown
   :known(Relief { slope_x: -normal.x / normal.z, slope_y: -normal.y / normal.z, color })

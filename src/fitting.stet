@@ -17,6 +17,10 @@ const min_normal_z = 0.02
 // Returns the facet that the samples show, or none if the pixel is unknown. It discards the samples
 // that the others contradict.
 pub fn fit(edit samples: List<Sample>) -> Facet? {
+  claim if result is not none {
+    has_independent_trio(old samples) and has_independent_trio(samples)
+  }
+
   if find_independent_trio(samples) is none { return none }
   overall = least_squares.solve(samples, _ => true)
   if samples.all(sample => consensus.agrees(overall, sample)) { return facet_for(overall, samples) }
@@ -31,6 +35,16 @@ pub fn fit(edit samples: List<Sample>) -> Facet? {
   facet_for(least_squares.solve(samples, _ => true), samples)
 }
 
+pub spec fn has_independent_trio(samples: [Sample]) -> Bool {
+  any i in 0..samples.size {
+    any j in 0..samples.size {
+      any k in 0..samples.size {
+        are_independent(samples[i].light, samples[j].light, samples[k].light)
+      }
+    }
+  }
+}
+
 // Whether three independent lights are left whichever sample is taken away. A sample that's needed
 // for that is fitted exactly, so it would seem to agree even if it were the glint.
 fn confirm_each_other(samples: [Sample]) -> Bool {
@@ -40,6 +54,21 @@ fn confirm_each_other(samples: [Sample]) -> Bool {
 
 // Returns the positions of three samples whose lights are independent.
 fn find_independent_trio(samples: [Sample], without: Size? = none) -> [Size; 3]? {
+  claim if result is none and without is none {
+    every i in 0..samples.size {
+      every j in i + 1..samples.size {
+        every k in j + 1..samples.size {
+          not are_independent(samples[i].light, samples[j].light, samples[k].light)
+        }
+      }
+    }
+  }
+
+  claim if result is some([i, j, k]) {
+    i < j < k < samples.size
+      and are_independent(samples[i].light, samples[j].light, samples[k].light)
+  }
+
   for i in 0..samples.size {
     if without == i { continue }
     for j in i + 1..samples.size {

@@ -25,8 +25,12 @@ pub data Block {
 }
 
 pub type Row { pub readonly is_known: List<Bool>, pub readonly blocks: List<Block> }
+  claim @blocks.size == @is_known.size.ceil_div(lanes)
 
 pub fn Row.of(facets: [Facet?]) -> Row {
+  claim result.is_known.size == facets.size
+  claim every x in 0..facets.size { result.is_known[x] == (facets[x] is not none) }
+
   var blocks = List.filled(facets.size.ceil_div(lanes), Block {})
   for x, facet in facets {
     Facet { normal, color } = facet else continue

@@ -19,6 +19,35 @@ pub data Thresholds {
   tolerance: u8 = 6,
 }
 
+// Whether a photograph's pixel is neither dark enough to be a shadow nor bright enough to be a
+// glint.
+pub spec fn Photo.is_usable(self, thresholds: Thresholds, x: Int, y: Int) -> Bool {
+  at = y * @layout.stride + x * @layout.format.pixel_size()
+  if at < 0 or at + 3 > @pixels.size { return false }
+  (a, b, c) = (@pixels[at], @pixels[at + 1], @pixels[at + 2])
+  (a > thresholds.shadow or b > thresholds.shadow or c > thresholds.shadow)
+    and a < thresholds.glint
+    and b < thresholds.glint
+    and c < thresholds.glint
+}
+
+pub spec fn Photo.is_lit_from(self, light: GridDirection) -> Bool {
+  @light.unit() is some(unit) and unit.on_grid() == light
+}
+
+// Whether some photograph that's lit from this direction has a usable sample for a pixel.
+pub spec fn has_usable(
+  photos: [Photo],
+  thresholds: Thresholds,
+  x: Int,
+  y: Int,
+  light: GridDirection,
+) -> Bool {
+  any i in 0..photos.size {
+    photos[i].is_lit_from(light) and photos[i].is_usable(thresholds, x, y)
+  }
+}
+
 pub data BadPhoto { index: Size, problem: BadLayout }
 
 pub type BadStack =
@@ -39,14 +68,27 @@ pub type Equation = [F32; 4]
 data Light { unit: Direction, on_grid: GridDirection }
 
 pub type Stack {
-  photos: [Photo],
+  pub readonly photos: [Photo],
   lights: List<Light>,
-  thresholds: Thresholds,
+  pub readonly thresholds: Thresholds,
   pub readonly width: Size,
   pub readonly height: Size,
 }
+  claim @lights.size == @photos.size
+  claim every i in 0..@photos.size {
+    @photos[i].layout.fits(@width, @height, @photos[i].pixels.size)
+  }
+  claim every i in 0..@photos.size { @photos[i].is_lit_from(@lights[i].on_grid) }
 
 pub fn Stack.new(photos: [Photo], thresholds: Thresholds) -> Stack fails BadStack {
+  claim if succeeds {
+    identical(result.photos, photos) and result.thresholds == thresholds
+  }
+
+  claim if succeeds {
+    result.width == photos[0].layout.width and result.height == photos[0].layout.height
+  }
+
   first = photos.first() else fail :no_photos
   if thresholds.glint <= thresholds.shadow or thresholds.tolerance == 0 { fail :bad_thresholds }
 
@@ -68,6 +110,7 @@ pub fn Stack.new(photos: [Photo], thresholds: Thresholds) -> Stack fails BadStac
 // shadow or a glint.
 pub fn Stack.read_samples(self, x: Size, y: Size, edit samples: List<Sample>) {
   require x < @width and y < @height
+  claim every sample in samples { has_usable(@photos, @thresholds, x, y, sample.light) }
 
   samples.clear()
   for index, photo in @photos {
