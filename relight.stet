@@ -1,6 +1,9 @@
 // Recovers a surface's slopes and colors from photographs that were lit from different sides, and
 // renders it under new light.
 
+// A panic would end the exhibit.
+must not panic
+
 import parallel
 import ./src/direction { GridDirection, are_independent }
 import ./src/fitting
@@ -9,7 +12,7 @@ import ./src/picture { BadLayout, Layout }
 import ./src/row { Row }
 import ./src/shading { BadLighting, Lighting, Shader }
 import ./src/srgb { Color }
-import ./src/stack { BadStack, Photo, Sample, Stack, Thresholds, has_usable }
+import ./src/stack { BadStack, Photo, Sample, Stack, Thresholds, has_usable, is_valid_stack }
 
 // The relief and color of a photographed object. It keeps nothing that points into the photographs.
 pub type Surface { rows: List<Row>, width: Size, unknown_count: Size }
@@ -34,6 +37,7 @@ export fn default_thresholds() -> Thresholds { Thresholds {} }
 
 // Fits each pixel's slope and color. The photographs are only read, and only during this call.
 export fn Surface.fit(photos: [Photo], thresholds: Thresholds) -> Surface fails BadStack {
+  claim succeeds == is_valid_stack(photos, thresholds)
   claim if succeeds {
     result.width() == photos[0].layout.width and result.height() == photos[0].layout.height
   }
@@ -48,7 +52,15 @@ export fn Surface.fit(photos: [Photo], thresholds: Thresholds) -> Surface fails 
 
   stack = Stack.new(photos, thresholds)
   rows = parallel.filled_by(stack.height, y => fit_row(stack, y))
-  Surface { rows, width: stack.width, unknown_count: rows.sum(row => row.unknown_count()) }
+  var unknown_count: Size = 0
+  for y, row in rows {
+    invariant unknown_count == rows[..y].sum(done => done.unknown_count())
+    invariant unknown_count <= y * stack.width
+
+    unknown_count += row.unknown_count()
+  }
+
+  Surface { rows, width: stack.width, unknown_count }
 }
 
 // Whether a pixel has usable samples from three independent directions.
@@ -114,6 +126,10 @@ export fn Surface.pixel(self, x: Int, y: Int) -> Pixel {
 // and nothing at all if it fails. Several threads may render one surface at once.
 export fn Surface.render(self, lighting: Lighting, layout: Layout, edit frame: [u8])
     fails BadRender {
+  claim every at in 0..frame.size { layout.is_in_pixel(at) or frame[at] == (old frame)[at] }
+  claim if fails { frame == old frame }
+  claim succeeds == (layout.fits(@width(), @height(), frame.size) and lighting.is_valid())
+
   if layout.problem(@width, @rows.size, frame.size) is some(problem) { fail :bad_frame(problem) }
   shader = Shader.new(lighting) catch problem { fail :bad_lighting(problem) }
   painting.paint(@rows, shader, lighting.unknown_color, layout, edit frame)

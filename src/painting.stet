@@ -7,6 +7,8 @@ import ./srgb
 
 pub fn paint(rows: [Row], shader: Shader, unknown_color: Levels, layout: Layout, edit frame: [u8]) {
   proved require layout.fits(layout.width, rows.size, frame.size)
+  proved require every row in rows { row.width() == layout.width }
+  claim every at in 0..frame.size { layout.is_in_pixel(at) or frame[at] == (old frame)[at] }
 
   row_size = layout.width * layout.format.pixel_size()
   frame.parallel_chunks(layout.stride, (start, edit line) => {

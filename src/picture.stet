@@ -46,6 +46,11 @@ pub spec fn Layout.fits(self, width: Int, height: Int, size: Int) -> Bool {
     and (height - 1) * @stride + row_size <= size
 }
 
+// Whether the byte at this offset belongs to a pixel, and not to the padding or to what follows.
+pub spec fn Layout.is_in_pixel(self, at: Int) -> Bool {
+  @stride > 0 and at / @stride < @height and at % @stride < @width * @format.pixel_size()
+}
+
 // Says why this isn't a picture of the given size in a buffer of `size` bytes, if it isn't.
 pub fn Layout.problem(self, width: Int, height: Int, size: Size) -> BadLayout? {
   claim (result is none) == @fits(width, height, size)

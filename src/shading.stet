@@ -21,6 +21,12 @@ pub data Lighting {
   unknown_color: Levels,
 }
 
+pub spec fn Lighting.is_valid(self) -> Bool {
+  is_light(@ambient)
+    and is_amount(@shine)
+    and every lamp in @lamps { lamp.direction.unit() is not none and is_light(lamp.color) }
+}
+
 pub type BadLighting =
   // The lamp at this index points nowhere, or has a color that's negative or isn't finite.
   | bad_lamp(Size)
@@ -34,6 +40,8 @@ data Beam { toward: Direction, halfway: Direction, color: Color }
 pub type Shader { beams: List<Beam>, ambient: Color, shine: F32 }
 
 pub fn Shader.new(lighting: Lighting) -> Shader fails BadLighting {
+  claim succeeds == lighting.is_valid()
+
   if not is_light(lighting.ambient) { fail :bad_ambient }
   if not is_amount(lighting.shine) { fail :bad_shine }
 

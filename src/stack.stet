@@ -48,6 +48,16 @@ pub spec fn has_usable(
   }
 }
 
+pub spec fn is_valid_stack(photos: [Photo], thresholds: Thresholds) -> Bool {
+  photos.size > 0
+    and thresholds.shadow < thresholds.glint
+    and thresholds.tolerance > 0
+    and every photo in photos {
+      photo.layout.fits(photos[0].layout.width, photos[0].layout.height, photo.pixels.size)
+        and photo.light.unit() is not none
+    }
+}
+
 pub data BadPhoto { index: Size, problem: BadLayout }
 
 pub type BadStack =
@@ -75,12 +85,14 @@ pub type Stack {
   pub readonly height: Size,
 }
   claim @lights.size == @photos.size
+  claim @photos.size > 0 and @width * @height <= @photos[0].pixels.size
   claim every i in 0..@photos.size {
     @photos[i].layout.fits(@width, @height, @photos[i].pixels.size)
   }
   claim every i in 0..@photos.size { @photos[i].is_lit_from(@lights[i].on_grid) }
 
 pub fn Stack.new(photos: [Photo], thresholds: Thresholds) -> Stack fails BadStack {
+  claim succeeds == is_valid_stack(photos, thresholds)
   claim if succeeds {
     identical(result.photos, photos) and result.thresholds == thresholds
   }
