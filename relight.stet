@@ -129,6 +129,15 @@ export fn Surface.render(self, lighting: Lighting, layout: Layout, edit frame: [
   claim every at in 0..frame.size { layout.is_in_pixel(at) or frame[at] == (old frame)[at] }
   claim if fails { frame == old frame }
   claim succeeds == (layout.fits(@width(), @height(), frame.size) and lighting.is_valid())
+  claim if succeeds {
+    every y in 0..@height() {
+      every x in 0..@width() {
+        if @pixel(x, y) is :unknown {
+          painting.shows(frame, layout.offset_of(x, y), layout.format, lighting.unknown_color)
+        }
+      }
+    }
+  }
 
   if layout.problem(@width, @rows.size, frame.size) is some(problem) { fail :bad_frame(problem) }
   shader = Shader.new(lighting) catch problem { fail :bad_lighting(problem) }

@@ -5,10 +5,30 @@ import ./row { Row, lanes }
 import ./shading { Levels, Shader }
 import ./srgb
 
+// Whether the pixel that starts at this offset has these levels.
+pub spec fn shows(bytes: [u8], at: Int, format: Format, levels: Levels) -> Bool {
+  (first, last) = if format is :rgb | :rgba {
+    (levels.red, levels.blue)
+  } else {
+    (levels.blue, levels.red)
+  }
+
+  0 <= at
+    and at + 3 <= bytes.size
+    and bytes[at] == first
+    and bytes[at + 1] == levels.green
+    and bytes[at + 2] == last
+}
+
 pub fn paint(rows: [Row], shader: Shader, unknown_color: Levels, layout: Layout, edit frame: [u8]) {
   proved require layout.fits(layout.width, rows.size, frame.size)
   proved require every row in rows { row.width() == layout.width }
   claim every at in 0..frame.size { layout.is_in_pixel(at) or frame[at] == (old frame)[at] }
+  claim every y in 0..rows.size {
+    every x in 0..layout.width {
+      rows[y].is_known[x] or shows(frame, layout.offset_of(x, y), layout.format, unknown_color)
+    }
+  }
 
   row_size = layout.width * layout.format.pixel_size()
   frame.parallel_chunks(layout.stride, (start, edit line) => {
@@ -27,9 +47,16 @@ simd fn paint_row(
   edit pixels: [u8],
 ) {
   require pixels.size == row.width() * format.pixel_size()
+  claim every x in 0..row.width() {
+    row.is_known[x] or shows(pixels, x * format.pixel_size(), format, unknown_color)
+  }
 
   (pixel_size, red_offset) = (format.pixel_size(), format.red_offset())
   for index, block in row.blocks {
+    invariant every x in 0..min(index * lanes, row.width()) {
+      row.is_known[x] or shows(pixels, x * pixel_size, format, unknown_color)
+    }
+
     row.blocks.prefetch(index + 6)  // A large surface is far bigger than the caches.
     light = shader.shade(block)
     var red = [srgb.Step(0); lanes], green = [srgb.Step(0); lanes], blue = [srgb.Step(0); lanes]
@@ -41,6 +68,10 @@ simd fn paint_row(
 
     start = index * lanes
     for k in 0..min(lanes, row.width() - start) {
+      invariant every x in 0..start + k {
+        row.is_known[x] or shows(pixels, x * pixel_size, format, unknown_color)
+      }
+
       levels = if row.is_known[start + k] {
         Levels {
           red: srgb.level_of(red[k]),

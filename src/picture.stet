@@ -51,6 +51,8 @@ pub spec fn Layout.is_in_pixel(self, at: Int) -> Bool {
   @stride > 0 and at / @stride < @height and at % @stride < @width * @format.pixel_size()
 }
 
+pub spec fn Layout.offset_of(self, x: Int, y: Int) -> Int { y * @stride + x * @format.pixel_size() }
+
 // Says why this isn't a picture of the given size in a buffer of `size` bytes, if it isn't.
 pub fn Layout.problem(self, width: Int, height: Int, size: Size) -> BadLayout? {
   claim (result is none) == @fits(width, height, size)

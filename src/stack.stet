@@ -22,7 +22,7 @@ pub data Thresholds {
 // Whether a photograph's pixel is neither dark enough to be a shadow nor bright enough to be a
 // glint.
 pub spec fn Photo.is_usable(self, thresholds: Thresholds, x: Int, y: Int) -> Bool {
-  at = y * @layout.stride + x * @layout.format.pixel_size()
+  at = @layout.offset_of(x, y)
   if at < 0 or at + 3 > @pixels.size { return false }
   (a, b, c) = (@pixels[at], @pixels[at + 1], @pixels[at + 2])
   (a > thresholds.shadow or b > thresholds.shadow or c > thresholds.shadow)
