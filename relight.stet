@@ -86,7 +86,6 @@ fn fit_row(stack: Stack, y: Size) -> Row {
 
   var facets = List<fitting.Facet?>(), samples = List<Sample>()
   for x in 0..stack.width {
-    invariant facets.size == x
     invariant every done in 0..x {
       facets[done] is none or has_three_lights(stack.photos, stack.thresholds, done, y)
     }

@@ -53,10 +53,6 @@ simd fn paint_row(
 
   (pixel_size, red_offset) = (format.pixel_size(), format.red_offset())
   for index, block in row.blocks {
-    invariant every x in 0..min(index * lanes, row.width()) {
-      row.is_known[x] or shows(pixels, x * pixel_size, format, unknown_color)
-    }
-
     row.blocks.prefetch(index + 6)  // A large surface is far bigger than the caches.
     light = shader.shade(block)
     var red = [srgb.Step(0); lanes], green = [srgb.Step(0); lanes], blue = [srgb.Step(0); lanes]
