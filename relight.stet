@@ -84,6 +84,11 @@ fn fit_row(stack: Stack, y: Size) -> Row {
     if result.is_known[x] { has_three_lights(stack.photos, stack.thresholds, x, y) }
   }
 
+  // Each pixel would otherwise try every trio of lights in vain, which can take minutes.
+  if stack.is_flat {
+    return Row.of(List<fitting.Facet?>.filled(stack.width, none))
+  }
+
   var facets = List<fitting.Facet?>(), samples = List<Sample>()
   for x in 0..stack.width {
     invariant every done in 0..x {

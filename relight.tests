@@ -90,6 +90,21 @@ test "with two photographs, every pixel is unknown" {
   expect fit_scene(3, 4, lamps, (x, y, lamp) => bowl_under(lamps[lamp], x, y)).unknown_count() == 12
 }
 
+test "a hundred lamps in one arc leave every pixel unknown, without a long search" {
+  lamps = List.filled_by(100, i => Direction { x: F32(i - 50) / 50.0, y: 0.0, z: 1.0 })
+  surface = fit_scene(64, 64, lamps, (_, _, lamp) => bowl_under(lamps[lamp], 1, 1))
+  expect surface.unknown_count() == 64 * 64
+}
+
+test "there's no limit on the number of photographs" {
+  lamps = dome(700)
+  surface = fit_scene(1, 1, lamps, (x, y, lamp) => {
+    scaled(bowl_under(lamps[lamp], x, y), if lamp % 4 == 0 { 0.3 } else { 1.0 })
+  })
+
+  expect surface.has_bowl_at(0, 0)
+}
+
 test "a position beyond the edge is outside" {
   lamps = dome(4)
   surface = fit_scene(3, 2, lamps, (x, y, lamp) => bowl_under(lamps[lamp], x, y))

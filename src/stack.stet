@@ -1,6 +1,6 @@
 // A checked stack of photographs, and the samples that it has for each pixel.
 
-import ./direction { Direction, GridDirection }
+import ./direction { Direction, GridDirection, are_independent }
 import ./picture { BadLayout, Layout }
 import ./srgb { Color }
 
@@ -83,6 +83,8 @@ pub type Stack {
   pub readonly thresholds: Thresholds,
   pub readonly width: Size,
   pub readonly height: Size,
+  // Whether no three of the photographs' lights are independent.
+  pub readonly is_flat: Bool,
 }
   claim @lights.size == @photos.size
   claim @photos.size > 0 and @width * @height <= @photos[0].pixels.size
@@ -115,7 +117,13 @@ pub fn Stack.new(photos: [Photo], thresholds: Thresholds) -> Stack fails BadStac
     lights.push(Light { unit, on_grid: unit.on_grid() })
   }
 
-  Stack { photos, lights, thresholds, width, height }
+  Stack { photos, lights, thresholds, width, height, is_flat: are_flat(lights) }
+}
+
+fn are_flat(lights: [Light]) -> Bool {
+  not lights.any(
+    a => lights.any(b => lights.any(c => are_independent(a.on_grid, b.on_grid, c.on_grid)))
+  )
 }
 
 // Replaces `samples` with those of one pixel, apart from any that are dark or bright enough to be a
