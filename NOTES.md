@@ -17,3 +17,18 @@
    color.
 5. Rendering never changes the photographs, the padding between rows, or anything past the last row.
 6. A wrong size or a meaningless light is refused. It doesn't crash the exhibit or leave half a frame.
+
+## Other rules
+- A stack whose lamps all share a plane, or that has only one or two photographs, is accepted, and
+  every pixel is unknown. A stack with none is refused.
+- By default, a sample is a shadow if no channel is above 20, and a glint if one reaches 250. It's
+  also discarded if it's more than about 6 levels from what the pixel's other samples predict.
+- When samples disagree, more than half have to agree on one slope. Over a quarter will do, if
+  they're at least six and more than twice as many as those that are too dark, as under a sheen.
+- The samples that agree also have to keep three independent lights with any one of them left out.
+  So four samples that disagree leave a pixel unknown, and a faint glint among three goes unseen.
+- A pixel that comes out tilted by more than about 89° is unknown.
+- A light may be below the table, in a photograph or a render. It lights the slopes that face it.
+- The same photographs in the same order always give the same surface. In another order, a pixel
+  with more than ten samples that disagree may come out differently.
+- Highlights take the surface's color, as on metal. Each channel is cut off at white.

@@ -1,2 +1,88 @@
 # relight
 A library for C that recovers a worn coin's relief from photographs, and renders it under any light.
+
+You pass in photographs from one camera position, each with its light's direction. The library
+discards shadows and glints, and fits each pixel's slope and color. A pixel that the photographs
+don't settle is marked unknown. It then draws the coin into your frame buffer, under any number of
+colored lamps. Loading pictures and reading the touch screen are up to you.
+
+## Try it
+    stet release relight.stet --lib c -o dist/c
+    cc -O2 -Idist/c hosts/c/exhibit.c hosts/c/coin.c dist/c/librelight.a -pthread -lm -o dist/exhibit
+    dist/exhibit > dist/coin.ppm
+
+That photographs a made-up coin, and draws it with the lamp in three places.
+
+## Use it
+```c
+#include "relight.h"
+
+// Draws a coin in a low light from the left. `screen` has the same size as the photographs.
+bool show_coin(const relight_Photo *photos, size_t count, uint8_t *screen, int64_t stride) {
+  relight_Thresholds thresholds = relight_default_thresholds();
+  relight_SurfaceOrBadStack coin = relight_Surface_fit((relight_PhotoSlice){photos, count}, &thresholds);
+  if (coin.kind != relight_SurfaceOrBadStack_ok) return false;  // coin.failed says why.
+
+  // An exhibit keeps the surface, and does this part again for each touch.
+  relight_Lamp lamp = {.direction = {-1, 0, 0.3f}, .color = {1, 1, 1}};
+  relight_Lighting lighting = {.lamps = {&lamp, 1}, .shine = 2, .unknown_color = {24, 24, 32}};
+  relight_Layout layout = {.width = relight_Surface_width(&coin.ok),
+                           .height = relight_Surface_height(&coin.ok),
+                           .stride = stride,
+                           .format = relight_Format_bgra};
+  relight_MutableBytes frame = {screen, layout.height * stride};
+  relight_NothingOrBadRender drawn = relight_Surface_render(&coin.ok, &lighting, &layout, frame);
+
+  relight_drop_Surface(&coin.ok);
+  return drawn.kind == relight_NothingOrBadRender_ok;
+}
+```
+`relight_Surface_pixel` gives one pixel's slopes and color, or says that it's unknown, and
+`relight_Surface_unknown_count` counts those. dist/c/relight.h describes every type and call.
+
+- **Directions** point toward the lamp, with x to the right, y *down* and z toward the camera. If
+  your light positions have y up, as RTI's .lp files do, negate it.
+- **Pictures** are 8-bit sRGB, as rgb, bgr, rgba or bgra, with any padding between rows. The frame
+  has to be the photographs' size, so scale those as you load them. It can be a window in a larger
+  screen, as in hosts/c/exhibit.c.
+- **Take 12 or more photographs,** or 24 or more of a glossy coin, with the same exposure and lamp
+  brightness, and the lamps at several heights. Three can fix a slope, but it takes five to tell
+  which sample is a faint glint.
+- **Set `thresholds.shadow` above the level of your shadows.** A few shadows that are brighter than
+  that are still discarded. But a pixel that has them in more than about two fifths of its
+  photographs can pass for a dark, flat spot.
+
+These times are from hosts/c/timing.c, on four cores and with one lamp. `relight_limit_threads` sets
+how many cores are used. A surface takes 25 bytes a pixel, and the photographs can be freed once
+it's fitted.
+
+| Photographs | Fit | Render |
+|-|-|-|
+| 24 of 1080 × 1080 | 0.3 s | 2 ms |
+| 48 of 2048 × 2048 | 1.5 s | 7 ms |
+| 48 of 4096 × 4096 | 5 s | 16 ms |
+
+## What's proved
+- A pixel is unknown unless three photographs with independent lights show it brighter than the
+  shadow threshold and darker than the glint threshold. Scaling and rounding the directions, before
+  they're compared, is only tested.
+- The count of unknown pixels equals the number that are reported unknown.
+- An unknown pixel has no slope, and is painted in `unknown_color` whatever the light.
+- Rendering changes no byte outside the frame's pixels, and none at all if it's refused. It can't
+  reach the photographs, since a fit only reads them and the surface doesn't keep them.
+- A fit or a render is refused just when a size, a stride, a threshold or a light fails its check,
+  or there are no photographs. Which floats pass as a light is only tested.
+- No call panics.
+
+The proofs rely on C passing true pointers and sizes. Running out of memory, or passing a number
+that isn't a `relight_Format`, aborts the process, unless the call is inside `relight_TRY`.
+
+## What's only tested
+- That slopes and colors are right, that soft shadows and faint glints are discarded, and that a
+  well-lit pixel is known. On the made-up coin, 24 photographs give a mean error of 0.24°, or 1.1°
+  if it has a broad sheen. No real photographs have been tried.
+- That a rendered picture matches what a camera would see, apart from cast shadows, which aren't
+  drawn.
+- That several threads can render one surface at once, and get what one core would.
+
+test/hosts.sh builds and runs the C callers. Of those, hosts/c/checks.c has the tests from C.
