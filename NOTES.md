@@ -25,6 +25,8 @@
   also discarded if it's more than about 6 levels from what the pixel's other samples predict.
 - When samples disagree, more than half have to agree on one slope. Over a quarter will do, if
   they're at least six and more than twice as many as those that are too dark, as under a sheen.
+- If just four of six or seven samples agree, and four also agree on a slope that's more than 5°
+  away, the pixel is unknown.
 - The samples that agree also have to keep three independent lights with any one of them left out.
   So four samples that disagree leave a pixel unknown, and a faint glint among three goes unseen.
 - A pixel that comes out tilted by more than about 89° is unknown.

@@ -27,12 +27,40 @@ pub fn agrees(normal: Normal, sample: Sample) -> Bool {
 // Whether too many samples agree with a normal for that to be chance. It takes a majority, unless
 // the others look like a sheen, which only ever adds light.
 pub fn is_convincing(normal: Normal, samples: [Sample]) -> Bool {
-  agreeing = samples.count(sample => agrees(normal, sample))
+  agreeing = agreeing_count(normal, samples)
   if agreeing * 2 > samples.size { return true }
 
   darker = samples.count(sample => misfit(sample.equation, normal.x, normal.y, normal.z) > 1.0)
   agreeing >= 6 and agreeing * 4 > samples.size and darker * 2 < agreeing
 }
+
+// Whether just four of six or seven samples agree with a normal, and four also agree on another
+// slope. Any three fit some normal, so four are weak evidence: two shadows on one side of a ring of
+// lamps look just like two glints on the other.
+pub fn has_rival(normal: Normal, samples: [Sample]) -> Bool {
+  if not (6 <= samples.size <= 7) or agreeing_count(normal, samples) != 4 { return false }
+
+  for index in 0..trios_among(samples.size) {
+    (a, b, c) = trio_at(index, samples.size)
+    other = suggestion(samples[a].equation, samples[b].equation, samples[c].equation)
+    if agreeing_count(other, samples) >= 4 and are_apart(normal, other) { return true }
+  }
+
+  false
+}
+
+fn agreeing_count(normal: Normal, samples: [Sample]) -> Size {
+  samples.count(sample => agrees(normal, sample))
+}
+
+// This is the cosine of 5 degrees. Noise alone can put two suggestions nearly that far apart.
+const min_same_slope_cosine = 0.9962
+
+fn are_apart(a: Normal, b: Normal) -> Bool {
+  dot(a, b) < min_same_slope_cosine * (dot(a, a) * dot(b, b)).sqrt()
+}
+
+fn dot(a: Normal, b: Normal) -> F32 { a.x * b.x + a.y * b.y + a.z * b.z }
 
 // How much darker a sample is than a normal predicts, in tolerances.
 inline fn misfit(equation: Equation, x: F32, y: F32, z: F32) -> F32 {
@@ -52,7 +80,7 @@ pub simd fn best_suggestion(samples: [Sample]) -> Normal {
 
   count = samples.size
   is_exhaustive = count <= max_exhaustive_count
-  trio_count = if is_exhaustive { count * (count - 1) * (count - 2) / 6 } else { max_trios }
+  trio_count = if is_exhaustive { trios_among(count) } else { max_trios }
   var best = Normal { x: 0.0, y: 0.0, z: 0.0 }, best_cost = F32.infinity()
   for first in 0..trio_count by lanes {
     var x = [F32(0); lanes], y = [F32(0); lanes], z = [F32(0); lanes], cost = [F32(0); lanes]
@@ -80,6 +108,8 @@ pub simd fn best_suggestion(samples: [Sample]) -> Normal {
 
   best
 }
+
+inline fn trios_among(count: Size) -> Int { count * (count - 1) * (count - 2) / 6 }
 
 inline fn trio_at(index: Size, count: Size) -> (Size, Size, Size) {
   if count <= max_exhaustive_count {

@@ -29,6 +29,7 @@ pub fn fit(edit samples: List<Sample>) -> Facet? {
   suggested = consensus.best_suggestion(samples)
   refined = least_squares.solve(samples, sample => consensus.agrees(suggested, sample))
   if not consensus.is_convincing(refined, samples) { return none }
+  if consensus.has_rival(refined, samples) { return none }
 
   samples.retain(sample => consensus.agrees(refined, sample))
   if not confirm_each_other(samples) { return none }

@@ -95,6 +95,21 @@ test "a glint that only its opposite lamp could expose leaves the pixel unknown"
   expect fitted(spoiled_samples(lamps, [each(0..4)], 1.9)) is none
 }
 
+test "two spoiled neighbors among six never bend the relief" {
+  // Two shadows on one side look just like two glints on the other, on a steeper facet.
+  lamps = each(ring(6, 45.0), dome(6))
+  for start in 0..6 {
+    for factor in [F32(0.2), 0.3, 0.5, 1.6, 1.9, 2.4] {
+      found = fitted(spoiled_samples(lamps, [start, (start + 1) % 6], factor))
+      expect found is none or is_bronze_at(found, 0.1, 0.2)
+    }
+  }
+}
+
+test "four samples of six are enough if no other four agree" {
+  expect is_bronze_at(fitted(spoiled_samples(dome(6), [0, 2], 1.9)), 0.1, 0.2)
+}
+
 test "samples that have nothing in common give no relief" (seed: u16) {
   var rng = random.new(seed)
   lamps = dome(48)
