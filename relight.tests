@@ -12,6 +12,7 @@ fn fit_scene(
   height: Size,
   lamps: [Direction],
   seen: fn(Int, Int, Int) -> Color,
+  thresholds: Thresholds = Thresholds {},
 ) -> Surface {
   var buffers = List<List<u8>>()
   for lamp in 0..lamps.size {
@@ -31,7 +32,7 @@ fn fit_scene(
   layout = Layout { width, height, stride: width * 3 + 2, format: :rgb }
   var photos = List<Photo>()
   for i, light in lamps { photos.push(Photo { pixels: buffers[i], layout, light }) }
-  Surface.fit(photos, default_thresholds())
+  Surface.fit(photos, thresholds)
 }
 
 // The test object is a bowl, whose slope grows evenly along each axis.
@@ -83,6 +84,40 @@ test "every pattern of black shadows and white glints leaves a pixel true or unk
   }
 
   expect surface.unknown_count() == unknown_count
+}
+
+expect default_thresholds() == Thresholds { shadow: 20, glint: 250, tolerance: 6 }
+
+// Fits one gray pixel, which has each of these levels under one of a ring of lamps.
+fn gray_pixel(levels: [u8], thresholds: Thresholds) -> Pixel {
+  lights = levels.map(level => srgb.decode(level))
+  lamps = ring(levels.size, 45.0)
+  fit_scene(1, 1, lamps, (_, _, lamp) => scaled(white, lights[lamp]), thresholds).pixel(0, 0)
+}
+
+fn is_flat(pixel: Pixel) -> Bool {
+  pixel is :known(relief) and relief.slope_x.abs() < 1e-4 and relief.slope_y.abs() < 1e-4
+}
+
+test "a flat pixel is known at just the levels between the caller's thresholds" {
+  (shadow, glint) = each((u8(0), u8(255)), (5, 100), (20, 250), (90, 92), (200, 252))
+  for level in 0..256 {
+    pixel = gray_pixel([u8(level); 3], Thresholds { shadow, glint })
+    expect if shadow < level < glint { is_flat(pixel) } else { pixel == :unknown }
+  }
+}
+
+test "the caller's tolerance decides which samples are discarded" {
+  (tolerance, direction) = (each(2, 6, 15, 40), each(-1, 1))
+  thresholds = Thresholds { tolerance: u8(tolerance) }
+  var levels = [u8(140); 24]
+
+  // A sample that's kept tilts the pixel a little, and one that's discarded leaves it flat.
+  levels[0] = u8(140 + direction * tolerance / 2)
+  expect gray_pixel(levels, thresholds) is :known(relief) and relief.slope_x.abs() > 1e-3
+
+  levels[0] = u8(140 + direction * tolerance * 2)
+  expect is_flat(gray_pixel(levels, thresholds))
 }
 
 test "with two photographs, every pixel is unknown" {

@@ -48,6 +48,23 @@ pub spec fn has_usable(
   }
 }
 
+// What a photograph shows at a pixel, if that's usable.
+pub spec fn Photo.sample_at(self, thresholds: Thresholds, x: Int, y: Int) -> Sample? {
+  if not @is_usable(thresholds, x, y) { return none }
+  unit = try @light.unit()
+  at = @layout.offset_of(x, y)
+  (first, green, last) =
+    (srgb.decode(@pixels[at]), srgb.decode(@pixels[at + 1]), srgb.decode(@pixels[at + 2]))
+  (red, blue) = if @layout.format is :rgb | :rgba { (first, last) } else { (last, first) }
+  color = Color { red, green, blue }
+  Sample { light: unit.on_grid(), color, equation: equation_for(unit, color, thresholds.tolerance) }
+}
+
+// All of a pixel's usable samples, in the order of the photographs.
+pub spec fn usable_samples(photos: [Photo], thresholds: Thresholds, x: Int, y: Int) -> [Sample] {
+  photos.filter_map(photo => photo.sample_at(thresholds, x, y))
+}
+
 pub spec fn is_valid_stack(photos: [Photo], thresholds: Thresholds) -> Bool {
   photos.size > 0
     and thresholds.shadow < thresholds.glint
@@ -92,6 +109,9 @@ pub type Stack {
     @photos[i].layout.fits(@width, @height, @photos[i].pixels.size)
   }
   claim every i in 0..@photos.size { @photos[i].is_lit_from(@lights[i].on_grid) }
+  claim every i in 0..@photos.size {
+    @photos[i].light.unit() is some(unit) and identical(unit, @lights[i].unit)
+  }
 
 pub fn Stack.new(photos: [Photo], thresholds: Thresholds) -> Stack fails BadStack {
   claim succeeds == is_valid_stack(photos, thresholds)
@@ -131,9 +151,12 @@ fn are_flat(lights: [Light]) -> Bool {
 pub fn Stack.read_samples(self, x: Size, y: Size, edit samples: List<Sample>) {
   require x < @width and y < @height
   claim every sample in samples { has_usable(@photos, @thresholds, x, y, sample.light) }
+  claim identical(samples, usable_samples(@photos, @thresholds, x, y))
 
   samples.clear()
   for index, photo in @photos {
+    invariant identical(samples, usable_samples(@photos[..index], @thresholds, x, y))
+
     layout = photo.layout
     at = y * layout.stride + x * layout.format.pixel_size()
     red = photo.pixels[at + layout.format.red_offset()]

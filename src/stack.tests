@@ -36,10 +36,10 @@ test "a pixel is found past the padding, in each format" {
 }
 
 test "the tolerance is measured in levels, roughly" {
-  level = each(u8(40), u8(128), u8(230))
+  (level, tolerance) = (each(u8(40), u8(128), u8(230)), each(u8(1), u8(3), u8(6)))
   light = srgb.decode(level)
-  equation = equation_for(overhead, Color { red: light, green: light, blue: light }, 6)
-  expect ((srgb.decode(level + 6) - light) * equation[3] / light).is_near(1.0, 0.2)
+  equation = equation_for(overhead, Color { red: light, green: light, blue: light }, tolerance)
+  expect ((srgb.decode(level + tolerance) - light) * equation[3] / light).is_near(1.0, 0.2)
 }
 
 test "a stack that can't be read is refused, and the failure names the photograph" {
