@@ -12,7 +12,9 @@ import ./src/picture { BadLayout, Layout }
 import ./src/row { Row }
 import ./src/shading { BadLighting, Lighting, Shader }
 import ./src/srgb { Color }
-import ./src/stack { BadStack, Photo, Sample, Stack, Thresholds, has_usable, is_valid_stack }
+import ./src/stack {
+  BadStack, Photo, Sample, Stack, Thresholds, has_usable, is_valid_stack, usable_samples,
+}
 
 // The relief and color of a photographed object. It keeps nothing that points into the photographs.
 pub type Surface { rows: List<Row>, width: Size, unknown_count: Size }
@@ -46,6 +48,15 @@ export fn Surface.fit(photos: [Photo], thresholds: Thresholds) -> Surface fails 
     every y in 0..result.height() {
       every x in 0..result.width() {
         has_three_lights(photos, thresholds, x, y) or result.pixel(x, y) is :unknown
+      }
+    }
+  }
+
+  // A pixel depends on its own usable samples, on all of them, and on nothing else.
+  claim if succeeds {
+    every y in 0..result.height() {
+      every x in 0..result.width() {
+        identical(result.rows[y].facet(x), fitting.fitted(usable_samples(photos, thresholds, x, y)))
       }
     }
   }
@@ -84,8 +95,17 @@ fn fit_row(stack: Stack, y: Size) -> Row {
     if result.is_known[x] { has_three_lights(stack.photos, stack.thresholds, x, y) }
   }
 
+  claim every x in 0..stack.width {
+    identical(result.facet(x), fitting.fitted(usable_samples(stack.photos, stack.thresholds, x, y)))
+  }
+
   // Each pixel would otherwise try every trio of lights in vain, which can take minutes.
   if stack.is_flat {
+    // The shortcut loses nothing, since no pixel could have been fitted.
+    prove every x in 0..stack.width {
+      not fitting.has_independent_trio(usable_samples(stack.photos, stack.thresholds, x, y))
+    }
+
     return Row.of(List<fitting.Facet?>.filled(stack.width, none))
   }
 
@@ -93,6 +113,13 @@ fn fit_row(stack: Stack, y: Size) -> Row {
   for x in 0..stack.width {
     invariant every done in 0..x {
       facets[done] is none or has_three_lights(stack.photos, stack.thresholds, done, y)
+    }
+
+    invariant every done in 0..x {
+      identical(
+        facets[done],
+        fitting.fitted(usable_samples(stack.photos, stack.thresholds, done, y)),
+      )
     }
 
     stack.read_samples(x, y, edit samples)
@@ -119,6 +146,14 @@ export fn Surface.pixel(self, x: Int, y: Int) -> Pixel {
     if @rows[y].is_known[x] { result is :known(_) } else { result is :unknown }
   } else {
     result is :outside
+  }
+
+  claim if result is :known(relief) {
+    @rows[y].facet(x) is some(fitting.Facet { normal, color }) and identical(relief, Relief {
+      slope_x: -normal.x / normal.z,
+      slope_y: -normal.y / normal.z,
+      color,
+    })
   }
 
   if not (0 <= x < @width and 0 <= y < @rows.size) { return :outside }

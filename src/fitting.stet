@@ -36,6 +36,12 @@ pub fn fit(edit samples: List<Sample>) -> Facet? {
   facet_for(least_squares.solve(samples, _ => true), samples)
 }
 
+// What `fit` returns for these samples. Claims use this, since they can't edit a list.
+pub fn fitted(samples: [Sample]) -> Facet? {
+  var kept = copy samples
+  fit(edit kept)
+}
+
 pub spec fn has_independent_trio(samples: [Sample]) -> Bool {
   any i in 0..samples.size {
     any j in 0..samples.size {

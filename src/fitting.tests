@@ -14,11 +14,6 @@ fn bronze_samples(lamps: [Direction], slope_x: F32, slope_y: F32) -> List<Sample
   lit.map(lamp => sample_of(lamp, scaled(bronze, shading(slope_x, slope_y, lamp))))
 }
 
-fn fitted(take samples: List<Sample>) -> Facet? {
-  var kept = samples
-  fit(edit kept)
-}
-
 fn is_bronze_at(found: Facet?, slope_x: F32, slope_y: F32) -> Bool {
   Facet { normal, color } = found else return false
   (-normal.x / normal.z).is_near(slope_x, 1e-3)

@@ -24,15 +24,30 @@ pub data Block {
   colors: Colors = Colors {},
 }
 
+pub fn Block.facet(self, k: Size) -> Facet {
+  require k < lanes
+
+  Facet {
+    normal: Direction { x: @normal_x[k], y: @normal_y[k], z: @normal_z[k] },
+    color: Color { red: @colors.red[k], green: @colors.green[k], blue: @colors.blue[k] },
+  }
+}
+
 pub type Row { pub readonly is_known: List<Bool>, pub readonly blocks: List<Block> }
   claim @blocks.size == @is_known.size.ceil_div(lanes)
 
 pub fn Row.of(facets: [Facet?]) -> Row {
   claim result.is_known.size == facets.size
   claim every x in 0..facets.size { result.is_known[x] == (facets[x] is not none) }
+  claim every x in 0..facets.size { identical(result.facet(x), facets[x]) }
 
   var blocks = List.filled(facets.size.ceil_div(lanes), Block {})
   for x, facet in facets {
+    invariant every done in 0..x {
+      facets[done] is none
+        or identical(facets[done], some(blocks[done / lanes].facet(done % lanes)))
+    }
+
     Facet { normal, color } = facet else continue
     edit block = blocks[x / lanes]
     k = x % lanes
@@ -51,12 +66,7 @@ pub fn Row.facet(self, x: Size) -> Facet? {
   require x < @width()
 
   if not @is_known[x] { return none }
-  Block { normal_x, normal_y, normal_z, colors } = @blocks[x / lanes]
-  k = x % lanes
-  Facet {
-    normal: Direction { x: normal_x[k], y: normal_y[k], z: normal_z[k] },
-    color: Color { red: colors.red[k], green: colors.green[k], blue: colors.blue[k] },
-  }
+  @blocks[x / lanes].facet(x % lanes)
 }
 
 pub fn Row.unknown_count(self) -> Size { @is_known.count(is_known => not is_known) }

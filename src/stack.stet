@@ -112,6 +112,13 @@ pub type Stack {
   claim every i in 0..@photos.size {
     @photos[i].light.unit() is some(unit) and identical(unit, @lights[i].unit)
   }
+  claim if @is_flat {
+    every a in @lights {
+      every b in @lights {
+        every c in @lights { not are_independent(a.on_grid, b.on_grid, c.on_grid) }
+      }
+    }
+  }
 
 pub fn Stack.new(photos: [Photo], thresholds: Thresholds) -> Stack fails BadStack {
   claim succeeds == is_valid_stack(photos, thresholds)
