@@ -24,13 +24,27 @@ pub fn agrees(normal: Normal, sample: Sample) -> Bool {
   misfit(sample.equation, normal.x, normal.y, normal.z).abs() <= 1.0
 }
 
+pub fn is_too_dark(normal: Normal, sample: Sample) -> Bool {
+  misfit(sample.equation, normal.x, normal.y, normal.z) > 1.0
+}
+
+pub spec fn is_majority(agreeing: Int, total: Int) -> Bool { agreeing > total - agreeing }
+
+pub spec fn is_under_sheen(agreeing: Int, total: Int, too_dark: Int) -> Bool {
+  agreeing > 5 and agreeing > total / 4 and agreeing > too_dark + too_dark
+}
+
 // Whether too many samples agree with a normal for that to be chance. It takes a majority, unless
 // the others look like a sheen, which only ever adds light.
 pub fn is_convincing(normal: Normal, samples: [Sample]) -> Bool {
+  spec kept = samples.count(sample => agrees(normal, sample))
+  spec too_dark = samples.count(sample => is_too_dark(normal, sample))
+  claim result == (is_majority(kept, samples.size) or is_under_sheen(kept, samples.size, too_dark))
+
   agreeing = agreeing_count(normal, samples)
   if agreeing * 2 > samples.size { return true }
 
-  darker = samples.count(sample => misfit(sample.equation, normal.x, normal.y, normal.z) > 1.0)
+  darker = samples.count(sample => is_too_dark(normal, sample))
   agreeing >= 6 and agreeing * 4 > samples.size and darker * 2 < agreeing
 }
 

@@ -21,8 +21,23 @@ pub fn fit(edit samples: List<Sample>) -> Facet? {
     has_independent_trio(old samples) and has_independent_trio(samples)
   }
 
+  // Samples that all agree are all used, and give a facet unless it's edge on or faces away.
+  claim if has_independent_trio(old samples) and all_agree(old samples) {
+    identical(samples, old samples) and identical(result, facet_for(best_fit(samples), samples))
+  }
+
+  // A sample that's discarded adds nothing to the slope or the color.
+  claim if result is not none { identical(result, facet_for(best_fit(samples), samples)) }
+
+  // When samples disagree, relief never rests on a few of them, or on any single one.
+  claim if result is not none and not all_agree(old samples) {
+    (consensus.is_majority(samples.size, (old samples).size)
+        or consensus.is_under_sheen(samples.size, (old samples).size, too_dark: 0))
+      and every spared in 0..samples.size { has_trio_without(samples, spared) }
+  }
+
   if find_independent_trio(samples) is none { return none }
-  overall = least_squares.solve(samples, _ => true)
+  overall = best_fit(samples)
   if samples.all(sample => consensus.agrees(overall, sample)) { return facet_for(overall, samples) }
 
   // A suggestion carries the noise of its three samples, so it's refined before it judges the rest.
@@ -33,7 +48,13 @@ pub fn fit(edit samples: List<Sample>) -> Facet? {
 
   samples.retain(sample => consensus.agrees(refined, sample))
   if not confirm_each_other(samples) { return none }
-  facet_for(least_squares.solve(samples, _ => true), samples)
+  facet_for(best_fit(samples), samples)
+}
+
+inline fn best_fit(samples: [Sample]) -> Normal { least_squares.solve(samples, _ => true) }
+
+spec fn all_agree(samples: [Sample]) -> Bool {
+  every sample in samples { consensus.agrees(best_fit(samples), sample) }
 }
 
 // What `fit` returns for these samples. Claims use this, since they can't edit a list.
@@ -52,20 +73,40 @@ pub spec fn has_independent_trio(samples: [Sample]) -> Bool {
   }
 }
 
+// Whether three samples other than the one at `spared` have independent lights.
+spec fn has_trio_without(samples: [Sample], spared: Int) -> Bool {
+  any i in 0..samples.size {
+    any j in i + 1..samples.size {
+      any k in j + 1..samples.size {
+        i != spared
+          and j != spared
+          and k != spared
+          and are_independent(samples[i].light, samples[j].light, samples[k].light)
+      }
+    }
+  }
+}
+
 // Whether three independent lights are left whichever sample is taken away. A sample that's needed
 // for that is fitted exactly, so it would seem to agree even if it were the glint.
 fn confirm_each_other(samples: [Sample]) -> Bool {
+  claim result
+    == (samples.size > 0 and every spared in 0..samples.size { has_trio_without(samples, spared) })
+
   trio = find_independent_trio(samples) else return false
   trio.all(member => find_independent_trio(samples, without: member) is not none)
 }
 
 // Returns the positions of three samples whose lights are independent.
 fn find_independent_trio(samples: [Sample], without: Size? = none) -> [Size; 3]? {
-  claim if result is none and without is none {
+  claim if result is none {
     every i in 0..samples.size {
       every j in i + 1..samples.size {
         every k in j + 1..samples.size {
-          not are_independent(samples[i].light, samples[j].light, samples[k].light)
+          without == i
+            or without == j
+            or without == k
+            or not are_independent(samples[i].light, samples[j].light, samples[k].light)
         }
       }
     }
@@ -73,6 +114,9 @@ fn find_independent_trio(samples: [Sample], without: Size? = none) -> [Size; 3]?
 
   claim if result is some([i, j, k]) {
     i < j < k < samples.size
+      and without != i
+      and without != j
+      and without != k
       and are_independent(samples[i].light, samples[j].light, samples[k].light)
   }
 

@@ -122,3 +122,35 @@ test "a matte surface is found beneath a sheen that brightens most of its sample
 
   expect is_bronze_at(fitted(samples), 0.1, 0.2)
 }
+
+test "it takes six samples to show the surface beneath a sheen" {
+  // These amounts are too uneven for the samples that have them to agree on any slope.
+  sheen = [F32(0.4), 2.5, 0.7, 1.2, 3.0, 1.8, 0.3]
+  matte_count = each(4..=7)
+  lamps = dome(matte_count + sheen.size)
+  found = fitted(List.filled_by(lamps.size, i => {
+    extra = if i < matte_count { F32(0.0) } else { sheen[i - matte_count] }
+    sample_of(lamps[i], scaled(bronze, shading(0.1, 0.2, lamps[i]) + extra))
+  }))
+
+  expect if matte_count < 6 { found is none } else { is_bronze_at(found, 0.1, 0.2) }
+}
+
+test "the order of up to ten noisy samples doesn't matter" {
+  var rng = random.new(each(0..300))
+  var samples = dome(rng.between(5, 10)).map(lamp => {
+    factor = if rng.chance(0.25) { 0.2 + 2.0 * rng.float() } else { 0.98 + 0.04 * rng.float() }
+    sample_of(lamp, scaled(bronze, shading(0.1, 0.2, lamp) * F32(factor)))
+  })
+
+  before = fitted(samples)
+  rng.shuffle(edit samples)
+  if before is some(Facet { normal, color }) {
+    expect fitted(samples) is some(after)
+      and after.normal.x.is_near(normal.x, 1e-5)
+      and after.normal.y.is_near(normal.y, 1e-5)
+      and studio.is_near(after.color, color, 1e-5)
+  } else {
+    expect fitted(samples) is none
+  }
+}

@@ -1,0 +1,50 @@
+import ./direction { GridDirection }
+import ./studio { bronze }
+
+const flat = Normal { x: 0.0, y: 0.0, z: 10.0 }
+
+// A sample that's this many tolerances brighter than `flat` predicts.
+fn off_by(tolerances: F32) -> Sample {
+  light = GridDirection { x: 0, y: 0, z: 10_000 }
+  Sample { light, color: bronze, equation: [0.0, 0.0, 1.0, 10.0 + tolerances] }
+}
+
+test "a sample agrees up to one tolerance either way" {
+  sign = each(F32(-1.0), F32(1.0))
+  expect agrees(flat, off_by(sign)) and not agrees(flat, off_by(sign * 1.01))
+}
+
+fn convinces(agreeing: Size, too_bright: Size, too_dark: Size) -> Bool {
+  samples = List.filled(agreeing, off_by(-1.0))
+    + List.filled(too_bright, off_by(1.01))
+    + List.filled(too_dark, off_by(-1.01))
+  is_convincing(flat, samples)
+}
+
+test convinces {
+  // More than half will do.
+  4, 0, 3  => true
+  4, 4, 0  => false
+  9, 0, 8  => true
+  9, 0, 9  => false
+  // Under a sheen, it takes six,
+  5, 6, 0  => false
+  6, 7, 0  => true
+  // and over a quarter,
+  6, 17, 0 => true
+  6, 18, 0 => false
+  // and more than twice as many as are too dark.
+  6, 7, 2  => true
+  6, 7, 3  => false
+  7, 7, 3  => true
+}
+
+test "with up to ten samples, every trio is tried" {
+  count = each(3..=10)
+  tried = Set.of(List.filled_by(trios_among(count), index => trio_at(index, count)))
+  for a in 0..count {
+    for b in a + 1..count {
+      for c in b + 1..count { expect tried.has((a, b, c)) }
+    }
+  }
+}
