@@ -29,7 +29,8 @@
   away, the pixel is unknown.
 - The samples that agree also have to keep three independent lights with any one of them left out.
   So four samples that disagree leave a pixel unknown, and a faint glint among three goes unseen.
-- A pixel that comes out tilted by more than about 89° is unknown.
+- A pixel that comes out tilted by more than about 89° is unknown. So is one whose samples
+  cancel out, as a faint glow does under lamps on every side.
 - A light may be below the table, in a photograph or a render. It lights the slopes that face it.
 - The same photographs in the same order always give the same surface. In another order, a pixel
   with more than ten samples that disagree may come out differently.

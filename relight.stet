@@ -156,6 +156,11 @@ export fn Surface.pixel(self, x: Int, y: Int) -> Pixel {
     })
   }
 
+  // A caller never gets a slope that's infinite, NaN or absurdly steep.
+  claim if result is :known(relief) {
+    relief.slope_x.abs() <= 58.0 and relief.slope_y.abs() <= 58.0
+  }
+
   if not (0 <= x < @width and 0 <= y < @rows.size) { return :outside }
   fitting.Facet { normal, color } = @rows[y].facet(x) else return :unknown
   :known(Relief { slope_x: -normal.x / normal.z, slope_y: -normal.y / normal.z, color })

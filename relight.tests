@@ -59,6 +59,41 @@ test "a bowl's slopes and color are recovered" (width: Side, height: Side) {
   }
 }
 
+test "a clean wall gets its true slope and color, however steep, dark or bright it is" {
+  // A low shadow threshold keeps the dark coin's samples, which are all under the usual one.
+  (color, shadow) = each((bronze, 20), (scaled(white, 0.9), 20), (scaled(bronze, 0.013), 2))
+  lamps = dome(24) + ring(12, -20.0)
+  tilts = [0.0, 20.0, 45.0, 65.0, 70.0, 80.0, 86.0]
+  surface = fit_scene(
+    tilts.size,
+    6,
+    lamps,
+    (x, turn, lamp) => {
+      (slope_x, slope_y) = wall_slopes(tilts[x], F64(turn))
+      scaled(color, studio.shading(slope_x, slope_y, lamps[lamp]))
+    },
+    Thresholds { shadow: u8(shadow) },
+  )
+
+  for x, tilt in tilts {
+    for turn in 0..6 {
+      expect surface.pixel(x, turn) is :known(relief)
+        and degrees_from(wall_slopes(tilt, F64(turn)), relief) < 1.5
+        and studio.is_near(relief.color, color, 0.03 * color.red)
+    }
+  }
+}
+
+fn wall_slopes(tilt: F64, turn: F64) -> (F32, F32) {
+  slope = tilt.to_radians().tan()
+  (F32(slope * turn.cos()), F32(slope * turn.sin()))
+}
+
+fn degrees_from(slopes: (F32, F32), relief: Relief) -> F32 {
+  normal = Direction { x: -relief.slope_x, y: -relief.slope_y, z: 1.0 }
+  min(studio.shading(slopes.0, slopes.1, normal), 1.0).acos().to_degrees()
+}
+
 test "every pattern of black shadows and white glints leaves a pixel true or unknown, and counted" {
   // The digits of a pixel's number, in base 3, say what each photograph shows there. The first four
   // lamps stand in two arcs, which the last one shares.
@@ -118,6 +153,22 @@ test "the caller's tolerance decides which samples are discarded" {
 
   levels[0] = u8(140 + direction * tolerance * 2)
   expect is_flat(gray_pixel(levels, thresholds))
+}
+
+test "a faint glow that's the same from every side gives no relief" {
+  // Opposite lamps cancel out, and leave a normal that's nothing but this one's tiny offset.
+  offset = each(F32(1e-15), F32(1e-30), F32(1e-7))
+  lamps = [
+    Direction { x: 1.0, y: 0.0, z: offset },
+    Direction { x: -1.0, y: 0.0, z: 0.0 },
+    Direction { x: 0.0, y: 1.0, z: 0.0 },
+    Direction { x: 0.0, y: -1.0, z: 0.0 },
+    Direction { x: 0.0, y: 0.0, z: 1.0 },
+    Direction { x: 0.0, y: 0.0, z: -1.0 },
+  ]
+
+  glow = scaled(white, srgb.decode(4))
+  expect fit_scene(1, 1, lamps, (_, _, _) => glow, Thresholds { shadow: 2 }).pixel(0, 0) == :unknown
 }
 
 test "with two photographs, every pixel is unknown" {

@@ -10,9 +10,18 @@ import ./stack { Sample }
 // photograph's lamp shines straight at it.
 pub data Facet { normal: Direction, color: Color }
 
+// Whether a facet's normal is finite, and tilted by no more than 89 degrees.
+pub spec fn Facet.is_visible(self) -> Bool {
+  0.0175 <= @normal.z <= 1.001 and @normal.x.abs() <= 1.001 and @normal.y.abs() <= 1.001
+}
+
 // A facet that's tilted by more than about 89 degrees is edge on, and the camera can't have seen
 // it.
 const min_normal_z = 0.02
+
+// This is a tenth of the faintest light that a photograph can show. A shorter normal is what
+// rounding leaves when samples cancel out, and its direction means nothing.
+const min_brightness = 1e-5
 
 // Returns the facet that the samples show, or none if the pixel is unknown. It discards the samples
 // that the others contradict.
@@ -20,6 +29,8 @@ pub fn fit(edit samples: List<Sample>) -> Facet? {
   claim if result is not none {
     has_independent_trio(old samples) and has_independent_trio(samples)
   }
+
+  claim if result is some(facet) { facet.is_visible() }
 
   // Samples that all agree are all used, and give a facet unless it's edge on or faces away.
   claim if has_independent_trio(old samples) and all_agree(old samples) {
@@ -54,7 +65,8 @@ pub fn fit(edit samples: List<Sample>) -> Facet? {
 inline fn best_fit(samples: [Sample]) -> Normal { least_squares.solve(samples, _ => true) }
 
 spec fn all_agree(samples: [Sample]) -> Bool {
-  every sample in samples { consensus.agrees(best_fit(samples), sample) }
+  overall = best_fit(samples)
+  samples.all(sample => consensus.agrees(overall, sample))
 }
 
 // What `fit` returns for these samples. Claims use this, since they can't edit a list.
@@ -136,8 +148,21 @@ fn find_independent_trio(samples: [Sample], without: Size? = none) -> [Size; 3]?
 }
 
 fn facet_for(normal: Normal, samples: [Sample]) -> Facet? {
+  claim if result is some(facet) { facet.is_visible() }
+
+  // A wall is kept up to a slope of 49, which is 88.8 degrees, at any plausible brightness.
+  spec is_plausible = 2e-5 <= normal.z <= 1e3 and normal.x.abs() <= 1e3 and normal.y.abs() <= 1e3
+  spec across_squared = normal.x * normal.x + normal.y * normal.y
+  claim if is_plausible and across_squared <= 2401.0 * normal.z * normal.z { result is not none }
+
   brightness = (normal.x * normal.x + normal.y * normal.y + normal.z * normal.z).sqrt()
-  if not (normal.z > min_normal_z * brightness) { return none }
+  if not (brightness > min_brightness and normal.z > min_normal_z * brightness) { return none }
+
+  prove brightness.is_finite()
+  prove (normal.x * normal.x).is_finite()
+    and (normal.y * normal.y).is_finite()
+    and (normal.z * normal.z).is_finite()
+  prove normal.x.abs() <= 2e19 and normal.y.abs() <= 2e19 and normal.z.abs() <= 2e19
 
   // The fit says how bright the facet is, and the samples say how that's shared among the channels.
   var red = F32(0), green = F32(0), blue = F32(0)

@@ -28,6 +28,19 @@ test "clean samples give the true slope and color" (x: Tenths, y: Tenths) {
   }
 }
 
+test "a wall is known up to a tilt of about 89 degrees" {
+  (tilt, turn) = (each(60.0, 70.0, 80.0, 88.7, 89.0, 89.9), each(0.0, 2.0, 4.0))
+  slope = tilt.to_radians().tan()
+  found = fitted(bronze_samples(dome(24), F32(slope * turn.cos()), F32(slope * turn.sin())))
+  if tilt < 89.0 {
+    expect found is some(Facet { normal, color })
+      and F64(normal.z).acos().to_degrees().is_near(tilt, 0.01)
+      and studio.is_near(color, bronze, 1e-3)
+  } else {
+    expect found is none
+  }
+}
+
 test "fewer than three samples leave a pixel unknown" {
   expect fitted(bronze_samples(ring(3, 45.0)[..each(0..3)], 0.1, 0.2)) is none
 }

@@ -35,8 +35,15 @@ pub fn Block.facet(self, k: Size) -> Facet {
 
 pub type Row { pub readonly is_known: List<Bool>, pub readonly blocks: List<Block> }
   claim @blocks.size == @is_known.size.ceil_div(lanes)
+  claim every x in 0..@is_known.size {
+    if @is_known[x] { @blocks[x / lanes].facet(x % lanes).is_visible() }
+  }
 
 pub fn Row.of(facets: [Facet?]) -> Row {
+  proved require every found in facets {
+    if found is some(facet) { facet.is_visible() }
+  }
+
   claim result.is_known.size == facets.size
   claim every x in 0..facets.size { result.is_known[x] == (facets[x] is not none) }
   claim every x in 0..facets.size { identical(result.facet(x), facets[x]) }
