@@ -4,12 +4,20 @@
 // toward the camera. Its length doesn't matter, but it has to be finite and not zero.
 pub data Direction { x: F32, y: F32, z: F32 }
 
+spec fn Direction.points_somewhere(self) -> Bool {
+  @x.is_finite() and @y.is_finite() and @z.is_finite() and (@x != 0.0 or @y != 0.0 or @z != 0.0)
+}
+
 // Returns the same direction at length 1, or none if it points nowhere.
 pub fn Direction.unit(self) -> Direction? {
+  claim (result is not none) == @points_somewhere()
+
+  if not [@x, @y, @z].all(part => part.is_finite()) { return none }
+  if [@x, @y, @z].all(part => part == 0.0) { return none }
+
   // No F32's square overflows or vanishes in an F64.
   (x, y, z) = (F64(@x), F64(@y), F64(@z))
   length = (x * x + y * y + z * z).sqrt()
-  if not length.is_finite() or length == 0.0 { return none }
   Direction { x: F32(x / length), y: F32(y / length), z: F32(z / length) }
 }
 
@@ -27,6 +35,8 @@ pub fn Direction.on_grid(self) -> GridDirection {
 }
 
 fn nearest_step(coordinate: F32) -> Coordinate {
+  claim if coordinate.abs() <= 1.0 { (F64(result) - F64(coordinate) * 10_000.0).abs() <= 0.501 }
+
   (F64(coordinate) * F64(grid_steps)).round().to_int_clamped(-grid_steps, grid_steps)
 }
 

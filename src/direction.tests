@@ -21,6 +21,11 @@ test "every other direction gets length 1" (direction: Direction) {
   }
 }
 
+test "a direction is rounded to the nearest step on each axis" {
+  expect toward(2.0, -3.0, 6.0) == GridDirection { x: 2857, y: -4286, z: 8571 }
+  expect toward(-6.0, 2.0, 3.0) == GridDirection { x: -8571, y: 2857, z: 4286 }
+}
+
 test "the third lamp has to be about 3 degrees out of the others' plane" {
   (left, right) = (toward(-1.0, 0.0, 1.0), toward(1.0, 0.0, 1.0))
   expect are_independent(left, right, toward(0.0, 0.052, 1.0))

@@ -9,6 +9,11 @@ pub table Format.pixel_size(self) -> Int {
   :rgba or :bgra => 4
 }
 
+// The claims about padding rely on these sizes.
+claim every format: Format {
+  format.pixel_size() == if format is :rgb | :bgr { 3 } else { 4 }
+}
+
 // Where red is in a pixel. Green is always at 1, and blue is at the other end.
 pub table Format.red_offset(self) -> Int {
   :rgb or :rgba => 0

@@ -59,10 +59,17 @@ pub fn Shader.new(lighting: Lighting) -> Shader fails BadLighting {
 }
 
 fn is_light(color: Color) -> Bool {
+  claim result
+    == every amount in [color.red, color.green, color.blue] { 0.0 <= amount < F32.infinity() }
+
   is_amount(color.red) and is_amount(color.green) and is_amount(color.blue)
 }
 
-fn is_amount(amount: F32) -> Bool { amount.is_finite() and amount >= 0.0 }
+fn is_amount(amount: F32) -> Bool {
+  claim result == (0.0 <= amount < F32.infinity())
+
+  amount.is_finite() and amount >= 0.0
+}
 
 // Returns the light from each of a block's pixels.
 pub inline fn Shader.shade(self, block: Block) -> Colors {
