@@ -34,4 +34,6 @@
 - A light may be below the table, in a photograph or a render. It lights the slopes that face it.
 - The same photographs in the same order always give the same surface. In another order, a pixel
   with more than ten samples that disagree may come out differently.
+- A highlight fades as the 32nd power of a cosine: that of the angle between the pixel's normal and
+  the direction halfway from the lamp to the camera.
 - Highlights take the surface's color, as on metal. Each channel is cut off at white.

@@ -1,3 +1,4 @@
+import random
 import ./src/direction { Direction }
 import ./src/picture { Format }
 import ./src/shading { Lamp, Levels }
@@ -264,6 +265,53 @@ test "a new light gives the picture that a camera would take, and leaves the pad
 test "rows of any length are painted to their end" {
   lamp = Direction { x: 1.0, y: -1.0, z: 1.0 }
   expect_true_picture(each(255, 256, 257, 531), 2, each(Format.rgb, Format.bgra), 1, 0, lamp)
+}
+
+fn random_color(edit rng: random.Rng, limit: F64) -> Color {
+  [red, green, blue] =
+    List.filled_by(3, _ => F32(limit * rng.float())) else panic("there are three")
+  Color { red, green, blue }
+}
+
+// The level of one channel of a known pixel, worked out from the pixel's reported relief.
+fn modeled_level(relief: Relief, lighting: Lighting, channel: fn(Color) -> F32) -> F32 {
+  Relief { slope_x, slope_y, color } = relief
+  var light = channel(lighting.ambient)
+  for lamp in lighting.lamps {
+    boost = 1.0 + lighting.shine * studio.gloss(slope_x, slope_y, lamp.direction)
+    light += channel(lamp.color) * studio.shading(slope_x, slope_y, lamp.direction) * boost
+  }
+
+  seen = min(light * channel(color), 1.0)
+  255.0 * if seen <= 0.0031308 { 12.92 * seen } else { 1.055 * seen.pow(1.0 / 2.4) - 0.055 }
+}
+
+test "shiny pictures under several colored lamps are within a level of a plain model" {
+  var rng = random.new(each(0..100))
+  (width, height) = (37, 4)
+  surface = pitted_bowls(width, height)
+
+  // Some of these are below the table, and some are bright enough to be cut off at white.
+  lamps = List.filled_by(rng.below(7), _ => {
+    (x, y, z) = (F32(rng.normal()), F32(rng.normal()), F32(rng.normal() + 1.0))
+    Lamp { direction: Direction { x, y, z }, color: random_color(edit rng, 1.5) }
+  })
+
+  ambient = random_color(edit rng, 0.3)
+  lighting = Lighting { lamps, ambient, shine: F32(8.0 * rng.float()), unknown_color: marker }
+  var frame = List.filled(width * height * 3, untouched)
+  surface.render(lighting, Layout { width, height, stride: width * 3, format: :rgb }, edit frame)
+
+  for at in 0..width * height {
+    levels = frame[at * 3..at * 3 + 3]
+    if surface.pixel(at % width, at / width) is :known(relief) {
+      expect F32(levels[0]).is_near(modeled_level(relief, lighting, color => color.red), 0.75)
+      expect F32(levels[1]).is_near(modeled_level(relief, lighting, color => color.green), 0.75)
+      expect F32(levels[2]).is_near(modeled_level(relief, lighting, color => color.blue), 0.75)
+    } else {
+      expect levels == [marker.red, marker.green, marker.blue]
+    }
+  }
 }
 
 test "a render that's refused changes nothing" {

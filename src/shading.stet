@@ -99,6 +99,9 @@ pub inline fn Shader.shade(self, block: Block) -> Colors {
 // Raises the alignment to the power of 32. Small ones are cut off, since they'd add nothing that
 // shows, and the processor is very slow on the tiny numbers that they lead to.
 inline fn highlight(alignment: F32) -> F32 {
+  claim if 0.0 <= alignment <= 1.001 { (F64(result) - F64(alignment).powi(32)).abs() <= 1e-4 }
+  claim if alignment < 0.0 { result == 0.0 }
+
   first = if alignment > 0.25 { alignment } else { 0.0 }
   second = first * first
   fourth = second * second

@@ -54,6 +54,16 @@ test "a highlight appears where the lamp is mirrored toward the visitor" {
   expect shows(Lighting { ..matte(aside), shine: 2.0 }, scaled(bronze, 0.28))
 }
 
+test "a highlight fades as the 32nd power of the cosine, from its middle to its outside" {
+  // The facet leans by half of the angle at which it mirrors a lamp. It's lit from the same side.
+  lean = 0.6.asin()
+  off_middle = F64(each(-30..=25)).to_radians()
+  angle = 2.0 * (lean + off_middle)
+  lamps = [lamp_toward(F32(angle.sin()), 0.0, F32(angle.cos()))]
+  strength = (angle - lean).cos() * (1.0 + 3.0 * off_middle.cos().pow(32.0))
+  expect shows(Lighting { ..matte(lamps), shine: 3.0 }, scaled(bronze, F32(strength)))
+}
+
 test "meaningless lighting is refused" {
   bad = each(F32(-1.0), F32.nan(), F32.infinity())
   color =

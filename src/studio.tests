@@ -28,6 +28,13 @@ pub fn shading(slope_x: F32, slope_y: F32, lamp: Direction) -> F32 {
   max(facing, 0.0) / lamp_length / (1.0 + slope_x * slope_x + slope_y * slope_y).sqrt()
 }
 
+// How much of its full strength a lamp's highlight has, on a surface with these slopes.
+pub fn gloss(slope_x: F32, slope_y: F32, lamp: Direction) -> F32 {
+  lamp_length = (lamp.x * lamp.x + lamp.y * lamp.y + lamp.z * lamp.z).sqrt()
+  halfway = Direction { ..lamp, z: lamp.z + lamp_length }
+  shading(slope_x, slope_y, halfway).pow(32.0)
+}
+
 pub fn scaled(color: Color, scale: F32) -> Color {
   Color { red: color.red * scale, green: color.green * scale, blue: color.blue * scale }
 }
