@@ -183,6 +183,23 @@ export fn Surface.render(self, lighting: Lighting, layout: Layout, edit frame: [
     }
   }
 
+  // A known pixel shows its own facet in this call's light, whatever the frame held before.
+  claim if succeeds {
+    every y in 0..@height() {
+      every x in 0..@width() {
+        if @rows[y].facet(x) is some(facet) {
+          painting.shows_lit(
+            frame,
+            layout.offset_of(x, y),
+            layout.format,
+            Shader.new(lighting),
+            facet,
+          )
+        }
+      }
+    }
+  }
+
   if layout.problem(@width, @rows.size, frame.size) is some(problem) { fail :bad_frame(problem) }
   shader = Shader.new(lighting) catch problem { fail :bad_lighting(problem) }
   painting.paint(@rows, shader, lighting.unknown_color, layout, edit frame)

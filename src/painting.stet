@@ -1,11 +1,12 @@
 // Writes a lit surface into the caller's frame buffer.
 
+import ./fitting { Facet }
 import ./picture { Format, Layout }
 import ./row { Row, lanes }
 import ./shading { Levels, Shader }
-import ./srgb
+import ./srgb { Color }
 
-// Whether the pixel that starts at this offset has these levels.
+// Whether the pixel that starts at this offset has these levels, and is opaque.
 pub spec fn shows(bytes: [u8], at: Int, format: Format, levels: Levels) -> Bool {
   (first, last) = if format is :rgb | :rgba {
     (levels.red, levels.blue)
@@ -14,10 +15,18 @@ pub spec fn shows(bytes: [u8], at: Int, format: Format, levels: Levels) -> Bool 
   }
 
   0 <= at
-    and at + 3 <= bytes.size
+    and at + format.pixel_size() <= bytes.size
     and bytes[at] == first
     and bytes[at + 1] == levels.green
     and bytes[at + 2] == last
+    and (format is :rgb | :bgr or bytes[at + 3] == 255)
+}
+
+// Whether the pixel that starts at this offset shows this facet in the shader's light.
+pub spec fn shows_lit(bytes: [u8], at: Int, format: Format, shader: Shader, facet: Facet) -> Bool {
+  Color { red, green, blue } = shader.light_from(facet)
+  levels = Levels { red: srgb.encode(red), green: srgb.encode(green), blue: srgb.encode(blue) }
+  shows(bytes, at, format, levels)
 }
 
 pub fn paint(rows: [Row], shader: Shader, unknown_color: Levels, layout: Layout, edit frame: [u8]) {
@@ -27,6 +36,14 @@ pub fn paint(rows: [Row], shader: Shader, unknown_color: Levels, layout: Layout,
   claim every y in 0..rows.size {
     every x in 0..layout.width {
       rows[y].is_known[x] or shows(frame, layout.offset_of(x, y), layout.format, unknown_color)
+    }
+  }
+
+  claim every y in 0..rows.size {
+    every x in 0..layout.width {
+      if rows[y].facet(x) is some(facet) {
+        shows_lit(frame, layout.offset_of(x, y), layout.format, shader, facet)
+      }
     }
   }
 
@@ -51,6 +68,12 @@ simd fn paint_row(
     row.is_known[x] or shows(pixels, x * format.pixel_size(), format, unknown_color)
   }
 
+  claim every x in 0..row.width() {
+    if row.facet(x) is some(facet) {
+      shows_lit(pixels, x * format.pixel_size(), format, shader, facet)
+    }
+  }
+
   (pixel_size, red_offset) = (format.pixel_size(), format.red_offset())
   for index, block in row.blocks {
     row.blocks.prefetch(index + 6)  // A large surface is far bigger than the caches.
@@ -66,6 +89,10 @@ simd fn paint_row(
     for k in 0..min(lanes, row.width() - start) {
       invariant every x in 0..start + k {
         row.is_known[x] or shows(pixels, x * pixel_size, format, unknown_color)
+      }
+
+      invariant every x in 0..start + k {
+        if row.facet(x) is some(facet) { shows_lit(pixels, x * pixel_size, format, shader, facet) }
       }
 
       levels = if row.is_known[start + k] {

@@ -15,6 +15,12 @@ pub data Colors {
   blue: Lanes = [0.0; lanes],
 }
 
+pub fn Colors.lane(self, k: Size) -> Color {
+  require k < lanes
+
+  Color { red: @red[k], green: @green[k], blue: @blue[k] }
+}
+
 // Neighboring facets, laid out so that they can all be shaded at once. An unknown pixel has zeros
 // here, as does a lane past the end of the row.
 pub data Block {
@@ -29,7 +35,7 @@ pub fn Block.facet(self, k: Size) -> Facet {
 
   Facet {
     normal: Direction { x: @normal_x[k], y: @normal_y[k], z: @normal_z[k] },
-    color: Color { red: @colors.red[k], green: @colors.green[k], blue: @colors.blue[k] },
+    color: @colors.lane(k),
   }
 }
 

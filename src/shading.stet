@@ -1,6 +1,7 @@
 // Works out how much light each pixel sends to the visitor.
 
 import ./direction { Direction }
+import ./fitting { Facet }
 import ./row { Block, Colors, lanes }
 import ./srgb { Color }
 
@@ -71,10 +72,44 @@ fn is_amount(amount: F32) -> Bool {
   amount.is_finite() and amount >= 0.0
 }
 
+// The light from one facet, with no regard to its neighbors or its place in a block.
+pub spec fn Shader.light_from(self, facet: Facet) -> Color {
+  falling = @light_on(facet.normal, @beams.size)
+  Color {
+    red: falling.red * facet.color.red,
+    green: falling.green * facet.color.green,
+    blue: falling.blue * facet.color.blue,
+  }
+}
+
+// The ambient light, and what the first `count` beams add to it.
+spec fn Shader.light_on(self, normal: Direction, count: Int) -> Color {
+  decreases count
+
+  if not (0 < count <= @beams.size) { return @ambient }
+  before = @light_on(normal, count - 1)
+  Beam { toward, halfway, color } = @beams[count - 1]
+  lit = if cosine(normal, toward) > 0.0 { cosine(normal, toward) } else { 0.0 }
+  strength = lit * (1.0 + @shine * highlight(cosine(normal, halfway)))
+  Color {
+    red: before.red + color.red * strength,
+    green: before.green + color.green * strength,
+    blue: before.blue + color.blue * strength,
+  }
+}
+
+spec fn cosine(a: Direction, b: Direction) -> F32 { a.x * b.x + a.y * b.y + a.z * b.z }
+
 // Returns the light from each of a block's pixels.
 pub inline fn Shader.shade(self, block: Block) -> Colors {
+  claim every k in 0..lanes { identical(result.lane(k), @light_from(block.facet(k))) }
+
   var red = [@ambient.red; lanes], green = [@ambient.green; lanes], blue = [@ambient.blue; lanes]
-  for Beam { toward, halfway, color } in @beams {
+  for done, Beam { toward, halfway, color } in @beams {
+    invariant every k in 0..lanes {
+      identical(Colors { red, green, blue }.lane(k), @light_on(block.facet(k).normal, done))
+    }
+
     for k in 0..lanes {
       (x, y, z) = (block.normal_x[k], block.normal_y[k], block.normal_z[k])
       facing = x * toward.x + y * toward.y + z * toward.z
