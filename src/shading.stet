@@ -37,17 +37,31 @@ pub type BadLighting =
 // A highlight is brightest where the normal points halfway between the lamp and the camera.
 data Beam { toward: Direction, halfway: Direction, color: Color }
 
+spec fn Lamp.beam(self) -> Beam? {
+  toward = try @direction.unit()
+  halfway = try Direction { x: toward.x, y: toward.y, z: toward.z + 1.0 }.unit()
+  Beam { toward, halfway, color: @color }
+}
+
 // Lighting that has been checked.
 pub type Shader { beams: List<Beam>, ambient: Color, shine: F32 }
 
 pub fn Shader.new(lighting: Lighting) -> Shader fails BadLighting {
   claim succeeds == lighting.is_valid()
 
+  // No lamp is left out or dimmed, however many there are.
+  claim if succeeds {
+    identical(result.beams, lighting.lamps.filter_map(lamp => lamp.beam()))
+      and identical((result.ambient, result.shine), (lighting.ambient, lighting.shine))
+  }
+
   if not is_light(lighting.ambient) { fail :bad_ambient }
   if not is_amount(lighting.shine) { fail :bad_shine }
 
   var beams = List<Beam>()
   for index, lamp in lighting.lamps {
+    invariant identical(beams, lighting.lamps[..index].filter_map(done => done.beam()))
+
     toward = lamp.direction.unit() else fail :bad_lamp(index)
     if not is_light(lamp.color) { fail :bad_lamp(index) }
 

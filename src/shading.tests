@@ -41,6 +41,10 @@ test "a lamp that's behind a facet neither lights nor darkens it" {
   expect shows(matte([behind, overhead]), scaled(bronze, 0.8))
 }
 
+test "a lamp that's below the table lights a facet that faces it" {
+  expect shows(matte([lamp_toward(0.96, 0.0, -0.28)]), scaled(bronze, 0.352))
+}
+
 test "lamps and ambient light add up in each channel" {
   red_lamp = Lamp { ..overhead, color: Color { ..black, red: 2.0 } }
   lamps = [overhead, red_lamp]
