@@ -47,13 +47,21 @@ pub fn fit(edit samples: List<Sample>) -> Facet? {
       and every spared in 0..samples.size { has_trio_without(samples, spared) }
   }
 
+  // Such a pixel is fitted just when the samples that agree pass each rule, and it keeps them all.
+  claim if has_independent_trio(old samples) and not all_agree(old samples) {
+    if is_settled(old samples) {
+      identical(samples, agreeing_samples(old samples))
+        and identical(result, facet_for(best_fit(samples), samples))
+    } else {
+      result is none
+    }
+  }
+
   if find_independent_trio(samples) is none { return none }
   overall = best_fit(samples)
   if samples.all(sample => consensus.agrees(overall, sample)) { return facet_for(overall, samples) }
 
-  // A suggestion carries the noise of its three samples, so it's refined before it judges the rest.
-  suggested = consensus.best_suggestion(samples)
-  refined = least_squares.solve(samples, sample => consensus.agrees(suggested, sample))
+  refined = refined_suggestion(samples)
   if not consensus.is_convincing(refined, samples) { return none }
   if consensus.has_rival(refined, samples) { return none }
 
@@ -63,6 +71,29 @@ pub fn fit(edit samples: List<Sample>) -> Facet? {
 }
 
 inline fn best_fit(samples: [Sample]) -> Normal { least_squares.solve(samples, _ => true) }
+
+// A suggestion carries the noise of its three samples, so it's refined before it judges the rest.
+fn refined_suggestion(samples: [Sample]) -> Normal {
+  require samples.size >= 3
+
+  suggested = consensus.best_suggestion(samples)
+  least_squares.solve(samples, sample => consensus.agrees(suggested, sample))
+}
+
+spec fn agreeing_samples(samples: [Sample]) -> [Sample] {
+  if samples.size < 3 { return [] }
+  normal = refined_suggestion(samples)
+  samples.filter(sample => consensus.agrees(normal, sample))
+}
+
+// Whether samples that disagree still show which of them are right.
+spec fn is_settled(samples: [Sample]) -> Bool {
+  kept = agreeing_samples(samples)
+  samples.size >= 3
+    and consensus.is_convincing(refined_suggestion(samples), samples)
+    and not consensus.has_rival(refined_suggestion(samples), samples)
+    and every spared in 0..kept.size { has_trio_without(kept, spared) }
+}
 
 spec fn all_agree(samples: [Sample]) -> Bool {
   overall = best_fit(samples)
@@ -111,6 +142,7 @@ fn confirm_each_other(samples: [Sample]) -> Bool {
 
 // Returns the positions of three samples whose lights are independent.
 fn find_independent_trio(samples: [Sample], without: Size? = none) -> [Size; 3]? {
+  claim if without is none { (result is not none) == has_independent_trio(samples) }
   claim if result is none {
     every i in 0..samples.size {
       every j in i + 1..samples.size {
@@ -144,7 +176,36 @@ fn find_independent_trio(samples: [Sample], without: Size? = none) -> [Size; 3]?
     }
   }
 
+  proof if without is none { one_order_is_enough(samples) }
   none
+}
+
+proof fn one_order_is_enough(samples: [Sample]) {
+  require every i in 0..samples.size {
+    every j in i + 1..samples.size {
+      every k in j + 1..samples.size {
+        not are_independent(samples[i].light, samples[j].light, samples[k].light)
+      }
+    }
+  }
+
+  claim not has_independent_trio(samples)
+
+  prove every i in 0..samples.size {
+    every j in 0..samples.size {
+      every k in 0..samples.size {
+        not are_independent(samples[i].light, samples[j].light, samples[k].light)
+      }
+    }
+  } by {
+    (a, b, c) = (samples[i].light, samples[j].light, samples[k].light)
+    direction.order_does_not_matter(a, b, c)
+    direction.order_does_not_matter(b, c, a)
+    direction.order_does_not_matter(c, a, b)
+    direction.one_lamp_never_counts_twice(a, b)
+    direction.one_lamp_never_counts_twice(a, c)
+    direction.one_lamp_never_counts_twice(b, a)
+  }
 }
 
 fn facet_for(normal: Normal, samples: [Sample]) -> Facet? {

@@ -112,11 +112,9 @@ pub type Stack {
   claim every i in 0..@photos.size {
     @photos[i].light.unit() is some(unit) and identical(unit, @lights[i].unit)
   }
-  claim if @is_flat {
-    every a in @lights {
-      every b in @lights {
-        every c in @lights { not are_independent(a.on_grid, b.on_grid, c.on_grid) }
-      }
+  claim @is_flat == every a in @lights {
+    every b in @lights {
+      every c in @lights { not are_independent(a.on_grid, b.on_grid, c.on_grid) }
     }
   }
 
