@@ -39,6 +39,31 @@ test convinces {
   7, 7, 3  => true
 }
 
+// Whether a flat normal has a rival that leans to the side by some degrees. Two samples fit both,
+// and each of the others fits only the flat one, only the leaning one, or neither.
+fn is_rivaled(degrees: F64, flat_count: Size, leaning_count: Size, stray_count: Size) -> Bool {
+  upright = Normal { x: 0.0, y: 0.0, z: 1000.0 }
+  leaning = Normal { ..upright, x: F32(1000.0 * degrees.to_radians().tan()) }
+  samples = [fitting_sample(upright, 0.0, 0.6), fitting_sample(upright, 0.0, -0.6)]
+    + List.filled_by(flat_count, i => fitting_sample(upright, 0.6, F32(i) * 0.4))
+    + List.filled_by(leaning_count, i => fitting_sample(leaning, -0.6, F32(i) * -0.3))
+    + List.filled(stray_count, fitting_sample(Normal { ..upright, z: 3000.0 }, 0.2, 0.1))
+  has_rival(upright, samples)
+}
+
+fn fitting_sample(normal: Normal, x: F32, y: F32) -> Sample {
+  Sample { ..off_by(0.0), equation: [x, y, 1.0, x * normal.x + y * normal.y + normal.z] }
+}
+
+test is_rivaled {
+  5.5, 2, 2, 0  => true
+  4.5, 2, 2, 0  => false
+  30.0, 2, 2, 1 => true
+  30.0, 2, 3, 0 => true
+  30.0, 2, 1, 1 => false
+  30.0, 3, 2, 0 => false
+}
+
 test "with up to ten samples, every trio is tried" {
   count = each(3..=10)
   tried = Set.of(List.filled_by(trios_among(count), index => trio_at(index, count)))

@@ -94,6 +94,29 @@ test "a glint or a shadow that covers neighboring lamps is discarded" {
   }
 }
 
+test "a long run of shadows is discarded wherever it is in a large stack" {
+  (count, first) = (each(100, 600), each(0, 1, 2))
+  spoiled = List.filled_by(count / 3, i => first * count / 3 + i)
+  expect is_bronze_at(fitted(spoiled_samples(dome(count), spoiled, 0.3)), 0.1, 0.2)
+}
+
+test "noise within the tolerance costs no samples when a glint is discarded" {
+  var rng = random.new(each(0..50))
+  lamps = dome(24)
+  var samples = List.filled_by(lamps.size, i => {
+    factor = if i == 7 { 1.9 } else { 0.95 + 0.1 * rng.float() }
+    sample_of(lamps[i], scaled(bronze, shading(0.1, 0.2, lamps[i]) * F32(factor)))
+  })
+
+  expect fit(edit samples) is not none and samples.size == 23
+}
+
+test "a color may be brighter than white, if no lamp shone straight at it" {
+  bright = Color { red: 1.5, green: 1.9, blue: 1.2 }
+  samples = ring(5, 20.0).map(lamp => sample_of(lamp, scaled(bright, shading(0.0, 0.0, lamp))))
+  expect fitted(samples) is some(facet) and studio.is_near(facet.color, bright, 1e-3)
+}
+
 test "four samples that disagree don't show which is wrong" {
   expect fitted(spoiled_samples(ring(4, 45.0), [each(0..4)], 1.9)) is none
 }

@@ -42,6 +42,27 @@ test "the tolerance is measured in levels, roughly" {
   expect ((srgb.decode(level + tolerance) - light) * equation[3] / light).is_near(1.0, 0.2)
 }
 
+test "every tolerance and every shade of gray has its own weight" {
+  (tolerance, level) = (each(u8(1), u8(6), u8(100), u8(255)), each(u8(1), u8(20), u8(254)))
+  light = srgb.decode(level)
+  equation = equation_for(overhead, Color { red: light, green: light, blue: light }, tolerance)
+
+  // A small change of light is this many tolerances, if a level is 255 times its square root.
+  tolerances = 255.0 * ((light * 1.01).sqrt() - light.sqrt()) / F32(tolerance)
+  expect (0.01 * equation[3] / tolerances).is_near(1.0, 0.01)
+}
+
+test "the three channels count alike toward a sample's brightness" {
+  black = Color { red: 0.0, green: 0.0, blue: 0.0 }
+  color = each(
+    Color { ..black, red: 0.75 },
+    Color { ..black, green: 0.75 },
+    Color { ..black, blue: 0.75 },
+  )
+  gray = Color { red: 0.25, green: 0.25, blue: 0.25 }
+  expect equation_for(overhead, color, 6) == equation_for(overhead, gray, 6)
+}
+
 test "a stack that can't be read is refused, and the failure names the photograph" {
   good = Photo { pixels: "abcdef".bytes, layout: one_pixel, light: overhead }
   short = Photo { ..good, pixels: "ab".bytes }
@@ -60,6 +81,7 @@ test "a stack that can't be read is refused, and the failure names the photograp
   })
 
   expect Stack.new([good, good, unlit], usual) fails :bad_light(2)
+  expect Stack.new(List.filled(300, good) + [unlit], usual) fails :bad_light(300)
   expect Stack.new([good], Thresholds { shadow: 9, glint: 9 }) fails :bad_thresholds
   expect Stack.new([good], Thresholds { tolerance: 0 }) fails :bad_thresholds
 }
