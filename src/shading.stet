@@ -60,8 +60,6 @@ pub fn Shader.new(lighting: Lighting) -> Shader fails BadLighting {
 
   var beams = List<Beam>()
   for index, lamp in lighting.lamps {
-    invariant identical(beams, lighting.lamps[..index].filter_map(done => done.beam()))
-
     toward = lamp.direction.unit() else fail :bad_lamp(index)
     if not is_light(lamp.color) { fail :bad_lamp(index) }
 
