@@ -8,6 +8,10 @@
 - **May a pixel be unknown for other reasons?** SPEC.md only says when it must be. Here it's also
   unknown when its samples contradict each other and nothing shows which are right, or when they
   describe a surface that faces away from the camera. Either would otherwise be invented relief.
+- **Should a doubtful pixel be unknown more often?** Rule 4 can fail when about three in ten of a
+  pixel's samples or more are spoiled side by side, since shadows on one side can look like glints
+  on the other. Glints are then assumed, unless only four samples agree. Refusing every such pixel
+  of up to ten samples would lose about 2.6% of a good coin with 8 or 10 photographs.
 
 ## Rules that must always hold
 1. A pixel with fewer than three usable, independent light directions is unknown.
@@ -22,7 +26,8 @@
 - A stack whose lamps all share a plane, or that has only one or two photographs, is accepted, and
   every pixel is unknown. A stack with none is refused.
 - By default, a sample is a shadow if no channel is above 20, and a glint if one reaches 250. It's
-  also discarded if it's more than about 6 levels from what the pixel's other samples predict.
+  also discarded if it's more than about 6 levels from what the pixel's fitted slope predicts. Each
+  sample pulls that fit toward itself, so among four, one has to be about 24 levels off to be noticed.
 - When samples disagree, more than half have to agree on one slope. Over a quarter will do, if
   they're at least six and more than twice as many as those that are too dark, as under a sheen.
 - If just four of six or seven samples agree, and four also agree on a slope that's more than 5°

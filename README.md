@@ -50,7 +50,8 @@ bool show_coin(const relight_Photo *photos, size_t count, uint8_t *screen, int64
   which sample is a faint glint.
 - **Set `thresholds.shadow` above the level of your shadows.** A few shadows that are brighter than
   that are still discarded. But a pixel that has them in more than about two fifths of its
-  photographs can pass for a dark, flat spot.
+  photographs can pass for a dark, flat spot. With fewer than ten photographs, two or three side by
+  side can pass for a steeper slope.
 
 These times are from hosts/c/timing.c, on four cores and with one lamp. `relight_limit_threads` sets
 how many cores are used. A surface takes 25 bytes a pixel, and the photographs can be freed once
@@ -63,26 +64,46 @@ it's fitted.
 | 48 of 4096 × 4096 | 5 s | 16 ms |
 
 ## What's proved
+Fitting:
 - A pixel is unknown unless three photographs with independent lights show it brighter than the
-  shadow threshold and darker than the glint threshold. Scaling and rounding the directions, before
+  shadow threshold and darker than the glint threshold. Scaling the directions to length 1, before
   they're compared, is only tested.
+- Each pixel is fitted from all of its own usable samples, with your thresholds and tolerance, and
+  from nothing else. A sample that's then discarded is left out of the final slope and color.
+- If a pixel has three independent lights and its samples all agree, they're all used. If they
+  disagree, it's unknown unless enough of them agree, by the numbers in NOTES.md, and those keep three
+  independent lights with any one left out. Finding the slope that they're judged by is only tested.
+- A reported slope is finite, and its tilt is at most 89°. A fitted wall of up to 88.8° isn't
+  dropped for being steep, unless it's far darker or brighter than a photograph can show.
 - The count of unknown pixels equals the number that are reported unknown.
+
+Rendering:
 - An unknown pixel has no slope, and is painted in `unknown_color` whatever the light.
+- A known pixel is painted from its own normal and color, the ambient light and every lamp, by the
+  formula in `Shader.light_from`. A highlight is the 32nd power of its cosine, to within 0.0001.
+  A pixel's fourth byte, if it has one, is 255.
 - Rendering changes no byte outside the frame's pixels, and none at all if it's refused. It can't
   reach the photographs, since a fit only reads them and the surface doesn't keep them.
-- A fit or a render is refused just when a size, a stride, a threshold or a light fails its check,
-  or there are no photographs. Which floats pass as a light is only tested.
+
+Both:
+- A call is refused just when a size, a stride or a threshold is wrong, there are no photographs, a
+  direction is zero or isn't finite, or an amount of light or shine is negative or isn't finite.
+  Which reason it gives is only tested.
 - No call panics.
 
 The proofs rely on C passing true pointers and sizes. Running out of memory, or passing a number
 that isn't a `relight_Format`, aborts the process, unless the call is inside `relight_TRY`.
 
 ## What's only tested
-- That slopes and colors are right, that soft shadows and faint glints are discarded, and that a
-  well-lit pixel is known. On the made-up coin, 24 photographs give a mean error of 0.24°, or 1.1°
-  if it has a broad sheen. No real photographs have been tried.
-- That a rendered picture matches what a camera would see, apart from cast shadows, which aren't
-  drawn.
+- The fit's arithmetic: how a tolerance in levels becomes a sample's weight, the least squares fit,
+  the search for the slope that most samples agree on, and the check for a rival slope.
+- So it's only tested that slopes and colors are right, that soft shadows and faint glints are
+  discarded, and that a well-lit pixel is known. On the made-up coin, 24 photographs give a mean error
+  of 0.24°, or 1.1° if it has a broad sheen. No real photographs have been tried.
+- That the order of up to ten samples doesn't matter. Rounding can still decide an exact tie.
+- Converting between sRGB levels and light.
+- That the rendering formula matches what a camera would see, apart from cast shadows, which aren't
+  drawn. Shiny pictures under several lamps are within a level of a plain model.
 - That several threads can render one surface at once, and get what one core would.
 
 test/hosts.sh builds and runs the C callers. Of those, hosts/c/checks.c has the tests from C.

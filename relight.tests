@@ -156,6 +156,11 @@ test "the caller's tolerance decides which samples are discarded" {
   expect is_flat(gray_pixel(levels, thresholds))
 }
 
+test "among four samples, one has to be about four tolerances off to be noticed" {
+  expect gray_pixel([160, 140, 140, 140], Thresholds {}) is :known(_)
+  expect gray_pixel([170, 140, 140, 140], Thresholds {}) == :unknown
+}
+
 test "a faint glow that's the same from every side gives no relief" {
   // Opposite lamps cancel out, and leave a normal that's nothing but this one's tiny offset.
   offset = each(F32(1e-15), F32(1e-30), F32(1e-7))

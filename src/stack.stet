@@ -15,7 +15,7 @@ pub data Thresholds {
   // A sample is a glint if one of its channels reaches this. It has to be above `shadow`.
   glint: u8 = 250,
   // A sample is a soft shadow or a faint glint if it's more than about this far from what the
-  // pixel's other samples predict. It has to be at least 1, and well above the camera's noise.
+  // pixel's fitted slope predicts. It has to be at least 1, and well above the camera's noise.
   tolerance: u8 = 6,
 }
 
