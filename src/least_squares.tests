@@ -1,4 +1,3 @@
-import arrays
 import random
 import ./direction { GridDirection }
 import ./studio { bronze }
@@ -9,7 +8,7 @@ test "the normal is the best fit to all of the included samples" {
   samples = List.filled_by(count, i => Sample {
     light: GridDirection { x: i, y: 0, z: 0 },
     color: bronze,
-    equation: arrays.map([0; 4], _ => F32(rng.normal())),
+    equation: [F32(rng.normal()), F32(rng.normal()), F32(rng.normal()), F32(rng.normal())],
   })
 
   // At the best fit, no small step along any axis makes the sum of squared errors smaller.
