@@ -73,8 +73,8 @@ Fitting:
 - If a pixel has three independent lights and its samples all agree, they're all used. If they
   disagree, it's unknown unless enough of them agree, by the numbers in NOTES.md, and those keep three
   independent lights with any one left out. Finding the slope that they're judged by is only tested.
-- A reported slope is finite, and its tilt is at most 89°. A fitted wall of up to 88.8° isn't
-  dropped for being steep, unless it's far darker or brighter than a photograph can show.
+- A reported slope is finite, and at most 58 (89°) along each axis. A fitted wall of up to 88.8°
+  isn't dropped for being steep, unless it's nearly black or over a thousand times as bright as white.
 - The count of unknown pixels equals the number that are reported unknown.
 
 Rendering:
