@@ -121,6 +121,11 @@ test "four samples that disagree don't show which is wrong" {
   expect fitted(spoiled_samples(ring(4, 45.0), [each(0..4)], 1.9)) is none
 }
 
+test "four lamps that disagree don't show which is wrong, even if each is photographed twice" {
+  samples = spoiled_samples(ring(4, 45.0), [each(0..4)], each(F32(0.3), F32(1.9)))
+  expect fitted(samples + samples) is none
+}
+
 test "a glint that only its opposite lamp could expose leaves the pixel unknown" {
   lamps = ring(4, 45.0) + [Direction { x: 0.0, y: 0.0, z: 1.0 }]
   expect fitted(spoiled_samples(lamps, [each(0..4)], 1.9)) is none
