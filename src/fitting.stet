@@ -3,6 +3,7 @@
 import ./consensus
 import ./direction { Direction, are_independent }
 import ./least_squares { Normal }
+import ./repeats
 import ./srgb { Color }
 import ./stack { Sample }
 
@@ -26,6 +27,8 @@ const min_brightness = 1e-5
 // Returns the facet that the samples show, or none if the pixel is unknown. It discards the samples
 // that the others contradict.
 pub fn fit(edit samples: List<Sample>) -> Facet? {
+  // Samples vouch for each other here, which only means something if their lamps differ.
+  proved require repeats.has_each_lamp_once(samples)
   claim if result is not none {
     has_independent_trio(old samples) and has_independent_trio(samples)
   }

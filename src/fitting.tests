@@ -195,3 +195,36 @@ test "the order of up to ten noisy samples doesn't matter" {
     expect fitted(samples) is none
   }
 }
+
+const spoilings = [F32(0.2), 0.4, 1.8, 2.4]
+
+// Takes a sample again, with the lamp's direction measured up to about 2 degrees differently.
+fn retaken(edit rng: random.Rng, lamp: Direction, sample: Sample) -> Sample {
+  (x, y) = (F32(0.05 * rng.float() - 0.025), F32(0.05 * rng.float() - 0.025))
+  sample_of(Direction { ..lamp, x: lamp.x + x, y: lamp.y + y }, sample.color)
+}
+
+fn degrees_between(a: Direction, b: Direction) -> F32 {
+  min(a.x * b.x + a.y * b.y + a.z * b.z, 1.0).acos().to_degrees()
+}
+
+test "photographing lamps again doesn't change which of them are believed" (seed: u32) {
+  var rng = random.new(seed)
+  count = rng.between(4, 16)
+  lamps = if rng.chance(0.5) { dome(count) } else { ring(count, 45.0) }
+  once = lamps.map(lamp => {
+    factor = if rng.chance(0.25) { spoilings[rng.below(4)] } else { F32(1.0) }
+    sample_of(lamp, scaled(bronze, shading(0.1, 0.2, lamp) * factor))
+  })
+
+  var again = copy once
+  for i, lamp in lamps {
+    for _ in 0..rng.below(4) { again.push(retaken(edit rng, lamp, once[i])) }
+  }
+
+  if fitted(once) is some(before) {
+    expect fitted(again) is some(after) and degrees_between(before.normal, after.normal) < 5.0
+  } else {
+    expect fitted(again) is none
+  }
+}
