@@ -28,6 +28,8 @@
 - By default, a sample is a shadow if no channel is above 20, and a glint if one reaches 250. It's
   also discarded if it's more than about 6 levels from what the pixel's fitted slope predicts. Each
   sample pulls that fit toward itself, so among four, one has to be about 24 levels off to be noticed.
+- Directions within about 3° count as one lamp, and a pixel takes only its first usable sample from
+  each lamp. The counts below are of those samples.
 - When samples disagree, more than half have to agree on one slope. Over a quarter will do, if
   they're at least six and more than twice as many as those that are too dark, as under a sheen.
 - If just four of six or seven samples agree, and four also agree on a slope that's more than 5°
@@ -38,7 +40,7 @@
   cancel out, as a faint glow does under lamps on every side.
 - A light may be below the table, in a photograph or a render. It lights the slopes that face it.
 - The same photographs in the same order always give the same surface. In another order, a pixel
-  with more than ten samples that disagree may come out differently.
+  with a repeated lamp, or with more than ten samples that disagree, may come out differently.
 - A highlight fades as the 32nd power of a cosine: that of the angle between the pixel's normal and
   the direction halfway from the lamp to the camera.
 - Highlights take the surface's color, as on metal. Each channel is cut off at white.

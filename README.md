@@ -48,6 +48,8 @@ bool show_coin(const relight_Photo *photos, size_t count, uint8_t *screen, int64
 - **Take 12 or more photographs,** or 24 or more of a glossy coin, with the same exposure and lamp
   brightness, and the lamps at several heights. Three can fix a slope, but it takes five to tell
   which sample is a faint glint.
+- **Move the lamp for each photograph.** Directions within about 3° count as one lamp, whose first
+  usable sample is the only one that a pixel takes. To reduce noise, average such pictures first.
 - **Set `thresholds.shadow` above the level of your shadows.** A few shadows that are brighter than
   that are still discarded. But a pixel that has them in more than about two fifths of its
   photographs can pass for a dark, flat spot. With fewer than ten photographs, two or three side by
@@ -68,8 +70,8 @@ Fitting:
 - A pixel is unknown unless three photographs with independent lights show it brighter than the
   shadow threshold and darker than the glint threshold. Scaling the directions to length 1, before
   they're compared, is only tested.
-- Each pixel is fitted from all of its own usable samples, with your thresholds and tolerance, and
-  from nothing else. A sample that's then discarded is left out of the final slope and color.
+- Each pixel is fitted from one of its own usable samples for each lamp, with your thresholds and
+  tolerance, and from nothing else. No lamp counts twice, and none is skipped. A sample that's then discarded is left out of the final slope and color.
 - If a pixel has three independent lights and its samples all agree, they're all used. If they
   disagree, it's unknown unless enough of them agree, by the numbers in NOTES.md, and those keep three
   independent lights with any one left out. Finding the slope that they're judged by is only tested.

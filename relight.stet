@@ -9,6 +9,7 @@ import ./src/direction { GridDirection, are_independent }
 import ./src/fitting
 import ./src/painting
 import ./src/picture { BadLayout, Layout }
+import ./src/repeats
 import ./src/row { Row }
 import ./src/shading { BadLighting, Lighting, Shader }
 import ./src/srgb { Color }
@@ -123,6 +124,7 @@ fn fit_row(stack: Stack, y: Size) -> Row {
     }
 
     stack.read_samples(x, y, edit samples)
+    repeats.discard(edit samples)
     facets.push(fitting.fit(edit samples))
   }
 

@@ -177,6 +177,22 @@ test "a faint glow that's the same from every side gives no relief" {
   expect fit_scene(1, 1, lamps, (_, _, _) => glow, Thresholds { shadow: 2 }).pixel(0, 0) == :unknown
 }
 
+test "a lamp's second photograph only counts where its first is unusable" {
+  // The first lamp gives a soft shadow twice in column 0, and is black just once in column 1.
+  lamps = ring(4, 45.0) + ring(4, 45.0)
+  surface = fit_scene(2, 1, lamps, (x, y, lamp) => {
+    factor = match (x, lamp) {
+      (0, 0) | (0, 4) => F32(0.3)
+      (1, 0) | (1, 1) | (1, 5) => 0.0
+      else => 1.0
+    }
+
+    scaled(bowl_under(lamps[lamp], x, y), factor)
+  })
+
+  expect surface.pixel(0, 0) == :unknown and surface.has_bowl_at(1, 0)
+}
+
 test "with two photographs, every pixel is unknown" {
   lamps = dome(2)
   expect fit_scene(3, 4, lamps, (x, y, lamp) => bowl_under(lamps[lamp], x, y)).unknown_count() == 12

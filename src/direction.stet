@@ -21,7 +21,7 @@ pub fn Direction.unit(self) -> Direction? {
   Direction { x: F32(x / length), y: F32(y / length), z: F32(z / length) }
 }
 
-const grid_steps = 10_000
+pub const grid_steps = 10_000
 
 type Coordinate = Int where -grid_steps <= it <= grid_steps
 

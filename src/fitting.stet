@@ -103,9 +103,11 @@ spec fn all_agree(samples: [Sample]) -> Bool {
   samples.all(sample => consensus.agrees(overall, sample))
 }
 
-// What `fit` returns for these samples. Claims use this, since they can't edit a list.
+// What a pixel with these usable samples comes out as. Claims use this, since they can't edit a
+// list.
 pub fn fitted(samples: [Sample]) -> Facet? {
   var kept = copy samples
+  repeats.discard(edit kept)
   fit(edit kept)
 }
 
