@@ -1,6 +1,6 @@
 import random
 import ./stack
-import ./studio { bronze, dome, ring, scaled, shading }
+import ./studio { bronze, dome, lamp_at, ring, scaled, shading }
 
 type Tenths = Int where -4 <= it <= 4
 
@@ -140,6 +140,14 @@ test "two spoiled neighbors among six never bend the relief" {
       expect found is none or is_bronze_at(found, 0.1, 0.2)
     }
   }
+}
+
+test "one soft shadow among five or six uneven lamps isn't taken for a glint elsewhere" {
+  five: List<(Int, Int)> = [(50, 50), (110, 70), (150, 30), (230, 70), (280, 70)]
+  six: List<(Int, Int)> = [(20, 50), (120, 50), (150, 30), (190, 70), (270, 60), (300, 40)]
+  lamps = each(five, six).map(((turn, up)) => lamp_at(F64(turn).to_radians(), F64(up)))
+  found = fitted(spoiled_samples(lamps, [0], 0.3))
+  expect found is none or is_bronze_at(found, 0.1, 0.2)
 }
 
 test "four samples of six are enough if no other four agree" {

@@ -16,7 +16,8 @@ pub fn dome(count: Size) -> List<Direction> {
   List.filled_by(count, i => lamp_at(2.4 * F64(i), 20.0 + 50.0 * F64(i) / F64(count)))
 }
 
-fn lamp_at(turn: F64, elevation: F64) -> Direction {
+// A lamp that is some radians around the object, and some degrees above the table.
+pub fn lamp_at(turn: F64, elevation: F64) -> Direction {
   (across, up) = (elevation.to_radians().cos(), elevation.to_radians().sin())
   Direction { x: F32(across * turn.cos()), y: F32(across * turn.sin()), z: F32(up) }
 }
