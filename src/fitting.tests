@@ -236,3 +236,20 @@ test "photographing lamps again doesn't change which of them are believed" (seed
     expect fitted(again) is none
   }
 }
+
+test "one spoiled sample among five or six is never believed in place of a good one" (seed: u32) {
+  var rng = random.new(seed)
+  truth = Direction { x: -0.1, y: -0.2, z: 1.0 }.unit() else panic("this points somewhere")
+  for _ in 0..50 {
+    lamps =
+      List.filled_by(rng.between(5, 6), _ => lamp_at(6.3 * rng.float(), 25.0 + 55.0 * rng.float()))
+    var samples = spoiled_samples(lamps, [0], spoilings[rng.below(4)])
+    repeats.discard(edit samples)
+
+    // A sample that no other lamp can check goes unnoticed, and then none is discarded.
+    lamp_count = samples.size
+    if fit(edit samples) is some(facet) and samples.size < lamp_count {
+      expect degrees_between(facet.normal, truth) < 10.0
+    }
+  }
+}
