@@ -32,8 +32,8 @@
   each lamp. The counts below are of those samples.
 - When samples disagree, more than half have to agree on one slope. Over a quarter will do, if
   they're at least six and more than twice as many as those that are too dark, as under a sheen.
-- If just four of six or seven samples agree, and four also agree on a slope that's more than 5°
-  away, the pixel is unknown.
+- If five or six samples disagree, or just four of seven agree, the pixel is unknown when a slope
+  that's more than 5° away explains as many of them.
 - The samples that agree also have to keep three independent lights with any one of them left out.
   So four samples that disagree leave a pixel unknown, and a faint glint among three goes unseen.
 - A pixel that comes out tilted by more than about 89° is unknown. So is one whose samples

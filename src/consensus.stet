@@ -48,16 +48,25 @@ pub fn is_convincing(normal: Normal, samples: [Sample]) -> Bool {
   agreeing >= 6 and agreeing * 4 > samples.size and darker * 2 < agreeing
 }
 
-// Whether just four of six or seven samples agree with a normal, and four also agree on another
-// slope. Any three fit some normal, so four are weak evidence: two shadows on one side of a ring of
-// lamps look just like two glints on the other.
+// Whether another slope explains as many samples as this normal does, where there are up to six, or
+// just four of seven agree. Any three fit some normal, so that few are weak evidence: shadows on
+// one side of the lamps can look just like glints on the other.
 pub fn has_rival(normal: Normal, samples: [Sample]) -> Bool {
-  if not (6 <= samples.size <= 7) or agreeing_count(normal, samples) != 4 { return false }
+  if samples.size > 7 { return false }
+
+  agreeing = agreeing_count(normal, samples)
+  if samples.size == 7 and agreeing > 4 { return false }
 
   for index in 0..trios_among(samples.size) {
     (a, b, c) = trio_at(index, samples.size)
     other = suggestion(samples[a].equation, samples[b].equation, samples[c].equation)
-    if agreeing_count(other, samples) >= 4 and are_apart(normal, other) { return true }
+    if agreeing_count(other, samples) < agreeing or not are_apart(normal, other) { continue }
+
+    // If over four samples fit both, and no others do, it's only a rougher guess at the same slope.
+    if agreeing <= 4
+        or samples.any(sample => agrees(other, sample) and not agrees(normal, sample)) {
+      return true
+    }
   }
 
   false
