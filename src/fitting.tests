@@ -1,6 +1,6 @@
 import random
 import ./stack
-import ./studio { bronze, dome, lamp_at, ring, scaled, shading }
+import ./studio { arc, bronze, dome, lamp_at, ring, scaled, shading }
 
 type Tenths = Int where -4 <= it <= 4
 
@@ -51,10 +51,10 @@ test "more photographs under the same two lamps don't help" {
 }
 
 test "lamps along one arc aren't enough, even if they wobble, until one more stands aside" {
-  arc = List.filled_by(30, i => Direction { x: F32(i - 15) / 15.0, y: F32(i % 2) / 100.0, z: 1.0 })
-  expect fitted(bronze_samples(arc, 0.1, 0.2)) is none
+  row = List.filled_by(30, i => Direction { x: F32(i - 15) / 15.0, y: F32(i % 2) / 100.0, z: 1.0 })
+  expect fitted(bronze_samples(row, 0.1, 0.2)) is none
 
-  var lamps = copy arc
+  var lamps = copy row
   lamps.insert(each(0, 15, 30), Direction { x: 0.0, y: 1.0, z: 1.0 })
   expect is_bronze_at(fitted(bronze_samples(lamps, 0.1, 0.2)), 0.1, 0.2)
 }
@@ -98,6 +98,19 @@ test "a long run of shadows is discarded wherever it is in a large stack" {
   (count, first) = (each(100, 600), each(0, 1, 2))
   spoiled = List.filled_by(count / 3, i => first * count / 3 + i)
   expect is_bronze_at(fitted(spoiled_samples(dome(count), spoiled, 0.3)), 0.1, 0.2)
+}
+
+test "a glint from one of the few lamps that stand beside an arc is discarded" {
+  aside = [lamp_at(1.5, 40.0), lamp_at(1.5, 55.0), lamp_at(-1.5, 40.0), lamp_at(-1.5, 55.0)]
+  lamps = arc(24) + aside
+  (spoiled, seed) = (each(24..28), each(0..25))
+  var rng = random.new(seed)
+  var samples = List.filled_by(lamps.size, i => {
+    factor = if i == spoiled { 1.9 } else { 0.97 + 0.06 * rng.float() }
+    sample_of(lamps[i], scaled(bronze, shading(0.1, 0.2, lamps[i]) * F32(factor)))
+  })
+
+  expect fit(edit samples) is not none and samples.size == 27
 }
 
 test "noise within the tolerance costs no samples when a glint is discarded" {

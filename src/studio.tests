@@ -16,6 +16,11 @@ pub fn dome(count: Size) -> List<Direction> {
   List.filled_by(count, i => lamp_at(2.4 * F64(i), 20.0 + 50.0 * F64(i) / F64(count)))
 }
 
+// Lamps along one arm that arches over the object, from 25 degrees above the table on each side.
+pub fn arc(count: Size) -> List<Direction> {
+  List.filled_by(count, i => lamp_at(0.0, 25.0 + 130.0 * F64(i) / F64(max(count - 1, 1))))
+}
+
 // A lamp that is some radians around the object, and some degrees above the table.
 pub fn lamp_at(turn: F64, elevation: F64) -> Direction {
   (across, up) = (elevation.to_radians().cos(), elevation.to_radians().sin())
