@@ -266,3 +266,18 @@ test "one spoiled sample among five or six is never believed in place of a good 
     }
   }
 }
+
+test "a spoiled lamp or two cost nothing, however few of the others stand off one arc" (seed: u32) {
+  var rng = random.new(seed)
+  aside = List.filled_by(rng.between(6, 8), i => {
+    lamp_at(if i % 2 == 0 { 1.5 } else { -1.5 }, 30.0 + 4.0 * F64(i))
+  })
+
+  var lamps = arc(rng.between(8, 40)) + aside
+  rng.shuffle(edit lamps)
+  for first in 0..lamps.size {
+    spoiled = [first, rng.below(lamps.size)]
+    found = fitted(spoiled_samples(lamps, spoiled, spoilings[rng.below(4)]))
+    expect is_bronze_at(found, 0.1, 0.2)
+  }
+}
