@@ -5,6 +5,7 @@
 // neighboring lamps, and together they pull a fit so far that a good sample looks the worst.
 
 import random
+import ./direction { are_independent }
 import ./least_squares { Normal }
 import ./stack { Equation, Sample }
 
@@ -97,6 +98,11 @@ inline fn cost_of(distance: F32) -> F32 {
   if distance * distance < 1.0 { distance * distance } else if distance > 0.0 { 1.5 } else { 1.0 }
 }
 
+// The positions of three samples.
+type Trio = (Size, Size, Size)
+
+data Candidate { trio: Trio, normal: Normal, cost: F32 }
+
 // Returns the normal with the lowest cost, among those that the trios suggest.
 pub simd fn best_suggestion(samples: [Sample]) -> Normal {
   require samples.size >= 3
@@ -104,37 +110,74 @@ pub simd fn best_suggestion(samples: [Sample]) -> Normal {
   count = samples.size
   is_exhaustive = count <= max_exhaustive_count
   trio_count = if is_exhaustive { trios_among(count) } else { max_trios }
-  var best = Normal { x: 0.0, y: 0.0, z: 0.0 }, best_cost = F32.infinity()
-  for first in 0..trio_count by lanes {
-    var x = [F32(0); lanes], y = [F32(0); lanes], z = [F32(0); lanes], cost = [F32(0); lanes]
-    for k in 0..lanes {
-      (a, b, c) = trio_at(min(first + k, trio_count - 1), count)
-      normal = suggestion(samples[a].equation, samples[b].equation, samples[c].equation)
-      (x[k], y[k], z[k]) = (normal.x, normal.y, normal.z)
-    }
-
-    for sample in samples {
-      for k in 0..lanes {
-        cost[k] += cost_of(misfit(sample.equation, x[k], y[k], z[k]))
-      }
-    }
-
-    for k in 0..lanes {
-      if cost[k] < best_cost {
-        (best, best_cost) = (Normal { x: x[k], y: y[k], z: z[k] }, cost[k])
-      }
-    }
-
-    // Once two thirds of many samples agree, more trios would only find the same normal again.
-    if not is_exhaustive and 3.0 * best_cost < F32(count) { break }
+  var best = Candidate {
+    trio: (0, 1, 2),
+    normal: Normal { x: 0.0, y: 0.0, z: 0.0 },
+    cost: F32.infinity(),
   }
 
-  best
+  for first in 0..trio_count by lanes {
+    try_trios(samples, edit best, k => trio_at(min(first + k, trio_count - 1), count))
+
+    // Once two thirds of many samples agree, more such trios would rarely do better.
+    if not is_exhaustive and 3.0 * best.cost < F32(count) { break }
+  }
+
+  if not is_exhaustive and leans_on_arc(samples, best.trio) { hear_dissenters(samples, edit best) }
+  best.normal
+}
+
+// Whether at least half of the lamps share a plane with two of a trio's.
+inline fn leans_on_arc(samples: [Sample], trio: Trio) -> Bool {
+  (a, b, c) = (samples[trio.0].light, samples[trio.1].light, samples[trio.2].light)
+  [(a, b), (b, c), (c, a)].any(((first, second)) => {
+    2 * samples.count(sample => are_independent(first, second, sample.light)) <= samples.size
+  })
+}
+
+// Lamps along an arc agree with a wrong slope as well as with the right one, and the few beside it
+// may never have been tried. So each sample that disagrees takes each place in the best trio.
+inline fn hear_dissenters(samples: [Sample], edit best: Candidate) {
+  (a, b, c) = best.trio
+  var trios = List<Trio>()
+  for at, sample in samples {
+    if not agrees(best.normal, sample) { trios.extend([(at, b, c), (a, at, c), (a, b, at)]) }
+  }
+
+  for first in 0..trios.size by lanes {
+    try_trios(samples, edit best, k => trios[min(first + k, trios.size - 1)])
+  }
+}
+
+// Tries a trio in each lane, and keeps any that does better than the best so far.
+inline fn try_trios(samples: [Sample], edit best: Candidate, trio_for: fn(Size) -> Trio) {
+  var x = [F32(0); lanes], y = [F32(0); lanes], z = [F32(0); lanes], cost = [F32(0); lanes]
+  for k in 0..lanes {
+    (a, b, c) = trio_for(k)
+    normal = suggestion(samples[a].equation, samples[b].equation, samples[c].equation)
+    (x[k], y[k], z[k]) = (normal.x, normal.y, normal.z)
+  }
+
+  for sample in samples {
+    for k in 0..lanes {
+      cost[k] += cost_of(misfit(sample.equation, x[k], y[k], z[k]))
+    }
+  }
+
+  for k in 0..lanes {
+    if cost[k] < best.cost {
+      best = Candidate {
+        trio: trio_for(k),
+        normal: Normal { x: x[k], y: y[k], z: z[k] },
+        cost: cost[k],
+      }
+    }
+  }
 }
 
 inline fn trios_among(count: Size) -> Int { count * (count - 1) * (count - 2) / 6 }
 
-inline fn trio_at(index: Size, count: Size) -> (Size, Size, Size) {
+inline fn trio_at(index: Size, count: Size) -> Trio {
   if count <= max_exhaustive_count {
     [a, b, c] = ordered_trios[index]
     (a, b, c)
