@@ -5,6 +5,7 @@
 #include <stdlib.h>
 #include <string.h>
 #include <sys/mman.h>
+#include <time.h>
 #include <unistd.h>
 #include "coin.h"
 
@@ -167,6 +168,47 @@ static void check_refusals(const relight_Photo *good) {
   relight_drop_Surface(&surface);
 }
 
+enum { RIG_SIZE = 48, PATCH_SIZE = 96 };
+
+// The least processor time of a few fits to a flat gray patch. One lamp's light is multiplied by
+// `factor`, as a shadow or a glint would.
+static double seconds_to_fit(const relight_Direction *lamps, int spoiled, float factor) {
+  static uint8_t pixels[RIG_SIZE][PATCH_SIZE * PATCH_SIZE * 3];
+  relight_Layout layout = {.width = PATCH_SIZE, .height = PATCH_SIZE, .stride = PATCH_SIZE * 3, .format = relight_Format_rgb};
+  relight_Photo photos[RIG_SIZE];
+  for (int i = 0; i < RIG_SIZE; i++) {
+    float light = 0.35f * lamps[i].z * (i == spoiled ? factor : 1);
+    memset(pixels[i], lroundf(255 * powf(light, 1 / 2.2f)), sizeof pixels[i]);
+    photos[i] = (relight_Photo){.pixels = {pixels[i], sizeof pixels[i]}, .layout = layout, .light = lamps[i]};
+  }
+
+  double least = INFINITY;
+  for (int i = 0; i < 3; i++) {
+    clock_t start = clock();
+    relight_Surface surface = fit(photos, RIG_SIZE);
+    least = fmin(least, (double)(clock() - start) / CLOCKS_PER_SEC);
+    relight_drop_Surface(&surface);
+  }
+  return least;
+}
+
+static relight_Direction lamp_at(float turn, float degrees_up) {
+  float up = degrees_up * M_PI / 180;
+  return (relight_Direction){cosf(up) * cosf(turn), cosf(up) * sinf(turn), sinf(up)};
+}
+
+// Lamps along an arc, with one beside it, take about as long to fit as a dome does.
+static void check_time_on_arc(void) {
+  relight_limit_threads(1);
+  relight_Direction dome[RIG_SIZE], arc[RIG_SIZE];
+  for (int i = 0; i < RIG_SIZE; i++) dome[i] = lamp_at(2.4f * i, 20 + i);
+  double limit = 8 * seconds_to_fit(dome, 7, 1.9f);
+
+  for (int i = 0; i < RIG_SIZE; i++) arc[i] = lamp_at(0, 17 + 3.1f * i);
+  arc[RIG_SIZE - 1] = lamp_at(1.5f, 40);
+  CHECK(seconds_to_fit(arc, RIG_SIZE - 1, 0) <= limit);
+}
+
 int main(void) {
   Coin coin = coin_strike(SIZE);
   check_recovery(&coin, 8, (Limits){.degrees = 0.7, .color = 0.005, .unknown = 0.001, .wrong = 0.0005});
@@ -185,4 +227,5 @@ int main(void) {
   check_refusals(photos);
   photos_free(photos, 12);
   coin_free(&coin);
+  check_time_on_arc();
 }
