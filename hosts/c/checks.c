@@ -197,16 +197,26 @@ static relight_Direction lamp_at(float turn, float degrees_up) {
   return (relight_Direction){cosf(up) * cosf(turn), cosf(up) * sinf(turn), sinf(up)};
 }
 
-// Lamps along an arc, with one beside it, take about as long to fit as a dome does.
+// Lamps along an arc, with one beside it, take about as long to fit as a dome does. That's so however
+// the arc is turned, wherever that lamp is in the stack, and whichever lamp is spoiled.
 static void check_time_on_arc(void) {
   relight_limit_threads(1);
   relight_Direction dome[RIG_SIZE], arc[RIG_SIZE];
   for (int i = 0; i < RIG_SIZE; i++) dome[i] = lamp_at(2.4f * i, 20 + i);
   double limit = 8 * seconds_to_fit(dome, 7, 1.9f);
 
-  for (int i = 0; i < RIG_SIZE; i++) arc[i] = lamp_at(0, 17 + 3.1f * i);
-  arc[RIG_SIZE - 1] = lamp_at(1.5f, 40);
-  CHECK(seconds_to_fit(arc, RIG_SIZE - 1, 0) <= limit);
+  for (int rig = 0; rig < 6; rig++) {
+    // Measured directions wobble, here by up to a degree.
+    float turn = 0.7f * rig, wobble = 0.0035f * rig;
+    int aside = (RIG_SIZE - 1) * rig / 5;
+    for (int i = 0; i < RIG_SIZE; i++) arc[i] = lamp_at(turn + wobble * sinf(i * i), 17 + 3.1f * i);
+    arc[aside] = lamp_at(turn + 1.5f, 40);
+
+    CHECK(seconds_to_fit(arc, aside, 0) <= limit);
+    CHECK(seconds_to_fit(arc, aside, 1.9f) <= limit);
+    CHECK(seconds_to_fit(arc, 13, 0.3f) <= limit);
+    CHECK(seconds_to_fit(arc, 13, 1.9f) <= limit);
+  }
 }
 
 int main(void) {
