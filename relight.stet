@@ -100,16 +100,6 @@ fn fit_row(stack: Stack, y: Size) -> Row {
     identical(result.facet(x), fitting.fitted(usable_samples(stack.photos, stack.thresholds, x, y)))
   }
 
-  // Each pixel would otherwise try every trio of lights in vain, which can take minutes.
-  if stack.is_flat {
-    // The shortcut loses nothing, since no pixel could have been fitted.
-    prove every x in 0..stack.width {
-      not fitting.has_independent_trio(usable_samples(stack.photos, stack.thresholds, x, y))
-    }
-
-    return Row.of(List<fitting.Facet?>.filled(stack.width, none))
-  }
-
   var facets = List<fitting.Facet?>(), samples = List<Sample>()
   for x in 0..stack.width {
     invariant every done in 0..x {
@@ -125,7 +115,7 @@ fn fit_row(stack: Stack, y: Size) -> Row {
 
     stack.read_samples(x, y, edit samples)
     repeats.discard(edit samples)
-    facets.push(fitting.fit(edit samples))
+    facets.push(fitting.fit(edit samples, stack.plane))
   }
 
   Row.of(facets)

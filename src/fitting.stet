@@ -3,6 +3,7 @@
 import ./consensus
 import ./direction { Direction, are_independent }
 import ./least_squares { Normal }
+import ./plane { Plane }
 import ./repeats
 import ./srgb { Color }
 import ./stack { Sample }
@@ -25,8 +26,8 @@ const min_normal_z = 0.02
 const min_brightness = 1e-5
 
 // Returns the facet that the samples show, or none if the pixel is unknown. It discards the samples
-// that the others contradict.
-pub fn fit(edit samples: List<Sample>) -> Facet? {
+// that the others contradict. The plane only saves time.
+pub fn fit(edit samples: List<Sample>, plane: Plane = Plane.empty()) -> Facet? {
   // Samples vouch for each other here, which only means something if their lamps differ.
   proved require repeats.has_each_lamp_once(samples)
   claim if result is not none {
@@ -60,7 +61,7 @@ pub fn fit(edit samples: List<Sample>) -> Facet? {
     }
   }
 
-  if find_independent_trio(samples) is none { return none }
+  if find_independent_trio(samples, plane) is none { return none }
   overall = best_fit(samples)
   if samples.all(sample => consensus.agrees(overall, sample)) { return facet_for(overall, samples) }
 
@@ -69,7 +70,7 @@ pub fn fit(edit samples: List<Sample>) -> Facet? {
   if consensus.has_rival(refined, samples) { return none }
 
   samples.retain(sample => consensus.agrees(refined, sample))
-  if not confirm_each_other(samples) { return none }
+  if not confirm_each_other(samples, plane) { return none }
   facet_for(best_fit(samples), samples)
 }
 
@@ -137,16 +138,16 @@ spec fn has_trio_without(samples: [Sample], spared: Int) -> Bool {
 
 // Whether three independent lights are left whichever sample is taken away. A sample that's needed
 // for that is fitted exactly, so it would seem to agree even if it were the glint.
-fn confirm_each_other(samples: [Sample]) -> Bool {
+fn confirm_each_other(samples: [Sample], plane: Plane) -> Bool {
   claim result
     == (samples.size > 0 and every spared in 0..samples.size { has_trio_without(samples, spared) })
 
-  trio = find_independent_trio(samples) else return false
-  trio.all(member => find_independent_trio(samples, without: member) is not none)
+  trio = find_independent_trio(samples, plane) else return false
+  trio.all(member => find_independent_trio(samples, plane, without: member) is not none)
 }
 
 // Returns the positions of three samples whose lights are independent.
-fn find_independent_trio(samples: [Sample], without: Size? = none) -> [Size; 3]? {
+fn find_independent_trio(samples: [Sample], plane: Plane, without: Size? = none) -> [Size; 3]? {
   claim if without is none { (result is not none) == has_independent_trio(samples) }
   claim if result is none {
     every i in 0..samples.size {
@@ -169,6 +170,8 @@ fn find_independent_trio(samples: [Sample], without: Size? = none) -> [Size; 3]?
       and are_independent(samples[i].light, samples[j].light, samples[k].light)
   }
 
+  if are_in_plane(samples, plane, without) { return none }
+
   for i in 0..samples.size {
     if without == i { continue }
     for j in i + 1..samples.size {
@@ -183,6 +186,14 @@ fn find_independent_trio(samples: [Sample], without: Size? = none) -> [Size; 3]?
 
   proof if without is none { one_order_is_enough(samples) }
   none
+}
+
+fn are_in_plane(samples: [Sample], plane: Plane, without: Size?) -> Bool {
+  for at, sample in samples {
+    if without != at and not plane.lights.has(sample.light) { return false }
+  }
+
+  true
 }
 
 // Independence doesn't depend on order, so each trio only has to be tried once.

@@ -1,7 +1,8 @@
 // A checked stack of photographs, and the samples that it has for each pixel.
 
-import ./direction { Direction, GridDirection, are_independent }
+import ./direction { Direction, GridDirection }
 import ./picture { BadLayout, Layout }
+import ./plane { Plane }
 import ./srgb { Color }
 
 // An 8-bit sRGB photograph that was lit by one distant lamp. All of a stack's photographs need the
@@ -100,8 +101,7 @@ pub type Stack {
   pub readonly thresholds: Thresholds,
   pub readonly width: Size,
   pub readonly height: Size,
-  // Whether no three of the photographs' lights are independent.
-  pub readonly is_flat: Bool,
+  pub readonly plane: Plane,
 }
   claim @lights.size == @photos.size
   claim @photos.size > 0 and @width * @height <= @photos[0].pixels.size
@@ -111,11 +111,6 @@ pub type Stack {
   claim every i in 0..@photos.size { @photos[i].is_lit_from(@lights[i].on_grid) }
   claim every i in 0..@photos.size {
     @photos[i].light.unit() is some(unit) and identical(unit, @lights[i].unit)
-  }
-  claim @is_flat == every a in @lights {
-    every b in @lights {
-      every c in @lights { not are_independent(a.on_grid, b.on_grid, c.on_grid) }
-    }
   }
 
 pub fn Stack.new(photos: [Photo], thresholds: Thresholds) -> Stack fails BadStack {
@@ -142,13 +137,8 @@ pub fn Stack.new(photos: [Photo], thresholds: Thresholds) -> Stack fails BadStac
     lights.push(Light { unit, on_grid: unit.on_grid() })
   }
 
-  Stack { photos, lights, thresholds, width, height, is_flat: are_flat(lights) }
-}
-
-fn are_flat(lights: [Light]) -> Bool {
-  not lights.any(
-    a => lights.any(b => lights.any(c => are_independent(a.on_grid, b.on_grid, c.on_grid)))
-  )
+  plane = Plane.among(lights.map(light => light.on_grid))
+  Stack { photos, lights, thresholds, width, height, plane }
 }
 
 // Replaces `samples` with those of one pixel, apart from any that are dark or bright enough to be a
