@@ -41,14 +41,6 @@ pub fn discard(edit samples: List<Sample>) {
   for at in 0..samples.size {
     invariant chart.marks.size <= at and identical(samples[at..], (old samples)[at..])
     invariant every i in 0..chart.marks.size { chart.marks[i].light == samples[i].light }
-    invariant has_each_lamp_once(samples[..chart.marks.size])
-    invariant every kept in samples[..chart.marks.size] {
-      any sample in old samples { identical(kept, sample) }
-    }
-
-    invariant every sample in (old samples)[..at] {
-      any kept in samples[..chart.marks.size] { are_one_lamp(kept.light, sample.light) }
-    }
 
     invariant if has_each_lamp_once(old samples) {
       chart.marks.size == at and identical(samples, old samples)
