@@ -167,12 +167,17 @@ test "four samples of six are enough if no other four agree" {
   expect is_bronze_at(fitted(spoiled_samples(dome(6), [0, 2], 1.9)), 0.1, 0.2)
 }
 
-test "samples that have nothing in common give no relief" (seed: u16) {
+fn noise_samples(count: Size, seed: Int) -> List<Sample> {
   var rng = random.new(seed)
-  lamps = dome(48)
-  samples =
-    List.filled_by(48, i => sample_of(lamps[i], scaled(bronze, F32(0.05 + 1.9 * rng.float()))))
-  expect fitted(samples) is none
+  dome(count).map(lamp => sample_of(lamp, scaled(bronze, F32(0.05 + 1.9 * rng.float()))))
+}
+
+test "samples that have nothing in common give no relief" (seed: u16) {
+  expect fitted(noise_samples(48, seed)) is none
+}
+
+test "noise isn't taken for a sheen, though 13 of its 48 samples agree by chance" {
+  expect fitted(noise_samples(48, 604)) is none
 }
 
 test "a matte surface is found beneath a sheen that brightens most of its samples" {
