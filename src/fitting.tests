@@ -180,6 +180,15 @@ test "noise isn't taken for a sheen, though 13 of its 48 samples agree by chance
   expect fitted(noise_samples(48, 604)) is none
 }
 
+test "noise rarely gives relief, however many photographs there are" {
+  // A few samples will sometimes agree by chance, so this limits how many of 1,000 pixels do.
+  (count, limit) = each((12, 40), (16, 20), (24, 5), (32, 2), (100, 0))
+  expect List
+      .filled_by(1000, seed => fitted(noise_samples(count, seed)) is not none)
+      .count(known => known)
+    <= limit
+}
+
 test "a matte surface is found beneath a sheen that brightens most of its samples" {
   lamps = dome(48)
   samples = List.filled_by(48, i => {
