@@ -31,7 +31,8 @@
 - Directions within about 3° count as one lamp, and a pixel takes only its first usable sample from
   each lamp. The counts below are of those samples.
 - When samples disagree, more than half have to agree on one slope. Over a quarter will do, if
-  they're at least six and more than twice as many as those that are too dark, as under a sheen.
+  they're at least six and more than twice as many as those that are too dark, as under a sheen. Two
+  thirds of them then have to be further from the mirrored lamp than the bright ones are on average.
 - If five or six samples disagree, or just four of seven agree, the pixel is unknown when a slope
   that's more than 5° away explains as many of them.
 - The samples that agree also have to keep three independent lights with any one of them left out.

@@ -5,7 +5,7 @@
 // neighboring lamps, and together they pull a fit so far that a good sample looks the worst.
 
 import random
-import ./direction { are_independent }
+import ./direction { GridDirection, are_independent }
 import ./least_squares { Normal }
 import ./stack { Equation, Sample }
 
@@ -47,6 +47,34 @@ pub fn is_convincing(normal: Normal, samples: [Sample]) -> Bool {
 
   darker = samples.count(sample => is_too_dark(normal, sample))
   agreeing >= 6 and agreeing * 4 > samples.size and darker * 2 < agreeing
+}
+
+// Whether those that agree with a normal are just the darkest of some noise. They are if they lack
+// a majority and aren't clear of where a sheen would be, which is around the lamp that's mirrored.
+pub fn is_chance(normal: Normal, samples: [Sample]) -> Bool {
+  agreeing = agreeing_count(normal, samples)
+  if agreeing * 2 > samples.size { return false }
+
+  var total = F32(0), bright_count = F32(0)
+  for sample in samples {
+    if not agrees(normal, sample) and not is_too_dark(normal, sample) {
+      total += nearness_to_mirror(normal, sample.light)
+      bright_count += 1.0
+    }
+  }
+
+  mean = total / bright_count
+  amid_sheen = samples.count(sample => {
+    agrees(normal, sample) and nearness_to_mirror(normal, sample.light) >= mean
+  })
+
+  amid_sheen * 3 > agreeing
+}
+
+// This grows as a light nears the direction that the surface would mirror into the camera.
+fn nearness_to_mirror(normal: Normal, light: GridDirection) -> F32 {
+  Normal { x, y, z } = normal
+  2.0 * z * (x * F32(light.x) + y * F32(light.y)) + (z * z - x * x - y * y) * F32(light.z)
 }
 
 // Whether another slope explains as many samples as this normal does, where there are up to six, or
