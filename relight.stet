@@ -114,7 +114,7 @@ fn fit_row(stack: Stack, y: Size) -> Row {
     }
 
     stack.read_samples(x, y, edit samples)
-    repeats.discard(edit samples)
+    if stack.has_repeats { repeats.discard(edit samples) }
     facets.push(fitting.fit(edit samples, stack.plane))
   }
 

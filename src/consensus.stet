@@ -129,6 +129,10 @@ inline fn cost_of(distance: F32) -> F32 {
 // The positions of three samples.
 type Trio = (Size, Size, Size)
 
+spec fn is_among(trio: Trio, count: Int) -> Bool {
+  trio.0 < count and trio.1 < count and trio.2 < count
+}
+
 data Candidate { trio: Trio, normal: Normal, cost: F32 }
 
 // Returns the normal with the lowest cost, among those that the trios suggest.
@@ -166,9 +170,13 @@ inline fn leans_on_arc(samples: [Sample], trio: Trio) -> Bool {
 // Lamps along an arc agree with a wrong slope as well as with the right one, and the few beside it
 // may never have been tried. So each sample that disagrees takes each place in the best trio.
 inline fn hear_dissenters(samples: [Sample], edit best: Candidate) {
+  proved require is_among(best.trio, samples.size)
+
   (a, b, c) = best.trio
   var trios = List<Trio>()
   for at, sample in samples {
+    invariant every trio in trios { is_among(trio, samples.size) }
+
     if not agrees(best.normal, sample) { trios.extend([(at, b, c), (a, at, c), (a, b, at)]) }
   }
 

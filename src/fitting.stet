@@ -108,6 +108,8 @@ spec fn all_agree(samples: [Sample]) -> Bool {
 // What a pixel with these usable samples comes out as. Claims use this, since they can't edit a
 // list.
 pub fn fitted(samples: [Sample]) -> Facet? {
+  claim never panics
+
   var kept = copy samples
   repeats.discard(edit kept)
   fit(edit kept)

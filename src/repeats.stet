@@ -7,7 +7,7 @@ import ./stack { Sample }
 // This is about 3 degrees, since a lamp's direction may be measured anew for each photograph.
 const lamp_width = 500
 
-fn are_one_lamp(a: GridDirection, b: GridDirection) -> Bool {
+pub fn are_one_lamp(a: GridDirection, b: GridDirection) -> Bool {
   claim if result {
     (a.x - b.x).abs() <= lamp_width and (a.y - b.y).abs() <= lamp_width
   }
@@ -41,7 +41,6 @@ pub fn discard(edit samples: List<Sample>) {
   for at in 0..samples.size {
     invariant chart.marks.size <= at and identical(samples[at..], (old samples)[at..])
     invariant every i in 0..chart.marks.size { chart.marks[i].light == samples[i].light }
-
     invariant if has_each_lamp_once(old samples) {
       chart.marks.size == at and identical(samples, old samples)
     }

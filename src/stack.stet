@@ -3,6 +3,7 @@
 import ./direction { Direction, GridDirection }
 import ./picture { BadLayout, Layout }
 import ./plane { Plane }
+import ./repeats { are_one_lamp, has_each_lamp_once }
 import ./srgb { Color }
 
 // An 8-bit sRGB photograph that was lit by one distant lamp. All of a stack's photographs need the
@@ -102,7 +103,12 @@ pub type Stack {
   pub readonly width: Size,
   pub readonly height: Size,
   pub readonly plane: Plane,
+  // Whether some lamp was used for more than one photograph.
+  pub readonly has_repeats: Bool,
 }
+  claim @has_repeats or every i in 0..@lights.size {
+    every j in 0..i { not are_one_lamp(@lights[j].on_grid, @lights[i].on_grid) }
+  }
   claim @lights.size == @photos.size
   claim @photos.size > 0 and @width * @height <= @photos[0].pixels.size
   claim every i in 0..@photos.size {
@@ -138,7 +144,15 @@ pub fn Stack.new(photos: [Photo], thresholds: Thresholds) -> Stack fails BadStac
   }
 
   plane = Plane.among(lights.map(light => light.on_grid))
-  Stack { photos, lights, thresholds, width, height, plane }
+  Stack { photos, lights, thresholds, width, height, plane, has_repeats: has_repeats(lights) }
+}
+
+fn has_repeats(lights: [Light]) -> Bool {
+  for at, light in lights {
+    if lights[..at].any(earlier => are_one_lamp(earlier.on_grid, light.on_grid)) { return true }
+  }
+
+  false
 }
 
 // Replaces `samples` with those of one pixel, apart from any that are dark or bright enough to be a
@@ -147,10 +161,14 @@ pub fn Stack.read_samples(self, x: Size, y: Size, edit samples: List<Sample>) {
   require x < @width and y < @height
   claim every sample in samples { has_usable(@photos, @thresholds, x, y, sample.light) }
   claim identical(samples, usable_samples(@photos, @thresholds, x, y))
+  claim @has_repeats or has_each_lamp_once(samples)
 
   samples.clear()
   for index, photo in @photos {
     invariant identical(samples, usable_samples(@photos[..index], @thresholds, x, y))
+    invariant every sample in samples {
+      any i in 0..index { sample.light == @lights[i].on_grid }
+    }
 
     layout = photo.layout
     at = y * layout.stride + x * layout.format.pixel_size()
