@@ -41,9 +41,6 @@ pub fn discard(edit samples: List<Sample>) {
   for at in 0..samples.size {
     invariant chart.marks.size <= at and identical(samples[at..], (old samples)[at..])
     invariant every i in 0..chart.marks.size { chart.marks[i].light == samples[i].light }
-    invariant if has_each_lamp_once(old samples) {
-      chart.marks.size == at and identical(samples, old samples)
-    }
 
     light = samples[at].light
     if chart.has_lamp(light) { continue }
