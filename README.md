@@ -46,12 +46,12 @@ bool show_coin(const relight_Photo *photos, size_t count, uint8_t *screen, int64
   has to be the photographs' size, so scale those as you load them. It can be a window in a larger
   screen, as in hosts/c/exhibit.c.
 - **Take 12 or more photographs,** or 24 or more of a glossy coin, with the same exposure and lamp
-  brightness, and the lamps at several heights. Three can fix a slope, but it takes five to tell
-  which sample is a faint glint.
+  brightness, and the lamps at several heights. Three can fix a slope, but it takes at least five
+  to tell which sample is a faint glint, and more if the lamps are unevenly spaced.
 - **Move the lamp for each photograph.** Directions within about 3° count as one lamp, whose first
   usable sample is the only one that a pixel takes. To reduce noise, average such pictures first.
 - **Set `thresholds.shadow` above the level of your shadows.** A few shadows that are brighter than
-  that are still discarded. But a pixel that has them in more than about two fifths of its
+  that are still discarded. But a pixel that has them in more than half of its
   photographs can pass for a dark, flat spot. With fewer than ten photographs, two or three side by
   side can pass for a steeper slope.
 
@@ -61,9 +61,9 @@ it's fitted.
 
 | Photographs | Fit | Render |
 |-|-|-|
-| 24 of 1080 × 1080 | 0.3 s | 2 ms |
-| 48 of 2048 × 2048 | 1.5 s | 7 ms |
-| 48 of 4096 × 4096 | 5 s | 16 ms |
+| 24 of 1080 × 1080 | 0.4 s | 2 ms |
+| 48 of 2048 × 2048 | 2.5 s | 6 ms |
+| 48 of 4096 × 4096 | 9 s | 21 ms |
 
 ## What's proved
 Fitting:
@@ -73,8 +73,9 @@ Fitting:
 - Each pixel is fitted from one of its own usable samples for each lamp, with your thresholds and
   tolerance, and from nothing else. No lamp counts twice, and none is skipped. A sample that's then discarded is left out of the final slope and color.
 - If a pixel has three independent lights and its samples all agree, they're all used. If they
-  disagree, it's unknown unless enough of them agree, by the numbers in NOTES.md, and those keep three
-  independent lights with any one left out. Finding the slope that they're judged by is only tested.
+  disagree, it's unknown unless more than half agree (or a quarter under a sheen, as NOTES.md says),
+  and those keep three independent lights with any one left out. Finding the slope that they're
+  judged by is only tested.
 - A reported slope is finite, and at most 58 (89°) along each axis. A fitted wall of up to 88.8°
   isn't dropped for being steep, unless it's nearly black or over a thousand times as bright as white.
 - The count of unknown pixels equals the number that are reported unknown.
@@ -93,16 +94,20 @@ Both:
   Which reason it gives is only tested.
 - No call panics.
 
-The proofs rely on C passing true pointers and sizes. Running out of memory, or passing a number
-that isn't a `relight_Format`, aborts the process, unless the call is inside `relight_TRY`.
+The proofs rely on C passing true pointers and sizes. Three things abort the process, unless the
+call is inside `relight_TRY`: running out of memory, passing a number that isn't a `relight_Format`,
+and passing a frame whose bytes include another argument, such as the lamps. Nothing stops C from
+passing a photograph's own memory as the frame.
 
 ## What's only tested
 - The fit's arithmetic: how a tolerance in levels becomes a sample's weight, the least squares fit,
-  the search for the slope that most samples agree on, and the check for a rival slope.
+  the search for the slope that most samples agree on, the check for a rival slope, and telling a
+  sheen from noise.
 - So it's only tested that slopes and colors are right, that soft shadows and faint glints are
   discarded, and that a well-lit pixel is known. On the made-up coin, 24 photographs give a mean error
   of 0.24°, or 1.1° if it has a broad sheen. No real photographs have been tried.
-- That the order of up to ten samples doesn't matter. Rounding can still decide an exact tie.
+- That the order of up to ten different lamps doesn't matter. Rounding can still decide an exact tie.
+- That lamps along an arc take about as long to fit as a dome does.
 - Converting between sRGB levels and light.
 - That the rendering formula matches what a camera would see, apart from cast shadows, which aren't
   drawn. Shiny pictures under several lamps are within a level of a plain model.
