@@ -65,6 +65,21 @@ it's fitted.
 | 48 of 2048 × 2048 | 2.5 s | 6 ms |
 | 48 of 4096 × 4096 | 9 s | 21 ms |
 
+## Limits
+The fit trusts you to follow the advice above. In these cases it can give wrong relief, with no
+warning:
+- **Many spoiled samples side by side.** Shadows on one side can pass for glints on the other. That
+  mostly takes a quarter or more of a pixel's samples, though one soft shadow does it in 0.3% of
+  cases among seven uneven lamps, and 0.05% among eight.
+- **A sample that no other lamp can check.** Under randomly placed lamps, one soft shadow bends the
+  slope in 21% of cases with four lamps, 6% with five and 0.2% with eight. The only lamp beside an
+  arc is never checked, however long the arc is.
+- **Shadows above `thresholds.shadow` in most of a pixel's photographs.** They pass for a dark, flat
+  spot 58% of the time in 14 of 24, and over 90% in 16.
+- **Too few photographs of a glossy coin.** 24% of its pixels are over 10° off with 10, and 2% with 12.
+- **A tight ring of lamps.** At 12° from the camera they all glint, and 26% of the made-up coin is
+  over 10° off.
+
 ## What's proved
 Fitting:
 - A pixel is unknown unless three photographs with independent lights show it brighter than the
