@@ -11,11 +11,12 @@ import ./src/painting
 import ./src/picture { BadLayout, Layout }
 import ./src/repeats
 import ./src/row { Row }
-import ./src/shading { BadLighting, Lighting, Shader }
+import ./src/shading { BadLighting, Levels, Lighting, Shader }
 import ./src/srgb { Color }
 import ./src/stack {
   BadStack, Photo, Sample, Stack, Thresholds, has_usable, is_valid_stack, usable_samples,
 }
+import ./src/view { BadView, Extent, Placement, Position, View }
 
 // The relief and color of a photographed object. It keeps nothing that points into the photographs.
 pub type Surface { rows: List<Row>, width: Size, unknown_count: Size }
@@ -33,7 +34,7 @@ pub type Pixel =
   // The surface has no pixel at this position.
   | outside
 
-pub type BadRender = bad_frame(BadLayout) | bad_lighting(BadLighting)
+pub type BadRender = bad_frame(BadLayout) | bad_lighting(BadLighting) | bad_view(BadView)
 
 // Thresholds that suit well-exposed photographs from a dark room.
 export fn default_thresholds() -> Thresholds { Thresholds {} }
@@ -195,4 +196,44 @@ export fn Surface.render(self, lighting: Lighting, layout: Layout, edit frame: [
   if layout.problem(@width, @rows.size, frame.size) is some(problem) { fail :bad_frame(problem) }
   shader = Shader.new(lighting) catch problem { fail :bad_lighting(problem) }
   painting.paint(@rows, shader, lighting.unknown_color, layout, edit frame)
+}
+
+// The view that shows the whole surface as large as fits in a frame, centered and unturned.
+export fn Surface.whole_view(self, frame_width: Int, frame_height: Int, background: Levels) -> View
+    fails BadRender {
+  claim succeeds == (frame_width >= 1 and frame_height >= 1)
+
+  View.whole(@extent(), frame_extent(frame_width, frame_height), background)
+}
+
+// The surface's pixel under the middle of frame pixel (x, y). There's none off the surface, or off
+// the frame.
+export fn Surface.pixel_under(
+  self,
+  view: View,
+  frame_width: Int,
+  frame_height: Int,
+  x: Int,
+  y: Int,
+) -> Position? fails BadRender {
+  claim succeeds == (frame_width >= 1 and frame_height >= 1 and view.is_valid())
+  claim if succeeds and result is some(under) {
+    0 <= x < frame_width and 0 <= y < frame_height and @pixel(under.x, under.y) is not :outside
+  }
+
+  @place(view, frame_width, frame_height).pixel_under(x, y)
+}
+
+fn Surface.place(self, view: View, frame_width: Int, frame_height: Int) -> Placement
+    fails BadRender {
+  frame = frame_extent(frame_width, frame_height)
+  if view.problem() is some(problem) { fail :bad_view(problem) }
+  Placement.new(view, @extent(), frame)
+}
+
+fn Surface.extent(self) -> Extent { Extent { width: @width, height: @rows.size } }
+
+fn frame_extent(width: Int, height: Int) -> Extent fails BadRender {
+  if width < 1 or height < 1 { fail :bad_frame(:no_pixels) }
+  Extent { width, height }
 }

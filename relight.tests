@@ -352,3 +352,43 @@ test "a render that's refused changes nothing" {
   ) fails :bad_lighting(:bad_shine)
   expect frame.all(byte => byte == untouched)
 }
+
+const backdrop = Levels { red: 9, green: 8, blue: 7 }
+
+fn surface_of(width: Size, height: Size, facet_at: fn(Int, Int) -> fitting.Facet?) -> Surface {
+  rows = List.filled_by(height, y => Row.of(List.filled_by(width, x => facet_at(x, y))))
+  Surface { rows, width, unknown_count: rows.sum(row => row.unknown_count()) }
+}
+
+fn view_of(center_x: F64, center_y: F64, zoom: F64, turn: F64 = 0.0) -> View {
+  View { center_x, center_y, zoom, turn, background: backdrop }
+}
+
+test "the whole view fits the surface into the frame, and a touch finds the pixel under it" {
+  surface = surface_of(400, 300, (_, _) => none)
+  view = surface.whole_view(192, 108, backdrop)
+  expect view == view_of(200.0, 150.0, 0.36)
+  expect surface.pixel_under(view, 192, 108, 24, 0) == Position { x: 1, y: 1 }
+  expect surface.pixel_under(view, 192, 108, 167, 107) == Position { x: 398, y: 298 }
+  for (x, y) in [(23, 0), (168, 107), (100, -1)] {
+    expect surface.pixel_under(view, 192, 108, x, y) is none
+  }
+}
+
+test "the whole view goes by the tighter side, and enlarges a small surface" {
+  expect surface_of(5, 3, (_, _) => none).whole_view(20, 100, backdrop) == view_of(2.5, 1.5, 4.0)
+}
+
+test "there's no pixel under a touch that's off the frame, though the surface goes on there" {
+  (surface, view) = (surface_of(9, 9, (_, _) => none), view_of(4.5, 4.5, 1.0))
+  (x, y) = each((-1, 0), (0, -1), (3, 0), (0, 2), (Int.max_value(), Int.min_value()))
+  expect surface.pixel_under(view, 3, 2, x, y) is none
+}
+
+test "a question about a frame with no pixels, or a bad view, is refused" {
+  (surface, view) = (surface_of(4, 3, (_, _) => none), view_of(2.0, 1.5, 1.0))
+  (width, height) = each((0, 108), (192, 0), (-192, -108))
+  expect surface.whole_view(width, height, backdrop) fails :bad_frame(:no_pixels)
+  expect surface.pixel_under(view, width, height, 0, 0) fails :bad_frame(:no_pixels)
+  expect surface.pixel_under(View { ..view, zoom: 0.0 }, 4, 3, 0, 0) fails :bad_view(:bad_zoom)
+}
