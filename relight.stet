@@ -17,6 +17,7 @@ import ./src/stack {
   BadStack, Photo, Sample, Stack, Thresholds, has_usable, is_valid_stack, usable_samples,
 }
 import ./src/view { BadView, Extent, Placement, Position, View }
+import ./src/view_painting
 
 // The relief and color of a photographed object. It keeps nothing that points into the photographs.
 pub type Surface { rows: List<Row>, width: Size, unknown_count: Size }
@@ -196,6 +197,39 @@ export fn Surface.render(self, lighting: Lighting, layout: Layout, edit frame: [
   if layout.problem(@width, @rows.size, frame.size) is some(problem) { fail :bad_frame(problem) }
   shader = Shader.new(lighting) catch problem { fail :bad_lighting(problem) }
   painting.paint(@rows, shader, lighting.unknown_color, layout, edit frame)
+}
+
+// Draws the surface through a view, into a frame of any size. It writes only the frame's pixels,
+// and nothing at all if it fails. Several threads may render one surface at once.
+export fn Surface.render_view(
+  self,
+  view: View,
+  lighting: Lighting,
+  layout: Layout,
+  edit frame: [u8],
+) fails BadRender {
+  claim every at in 0..frame.size { layout.is_in_pixel(at) or frame[at] == (old frame)[at] }
+  claim if fails { frame == old frame }
+  claim succeeds
+    == (layout.fits(layout.width, layout.height, frame.size)
+      and view.is_valid()
+      and lighting.is_valid())
+
+  if layout.problem(layout.width, layout.height, frame.size) is some(problem) {
+    fail :bad_frame(problem)
+  }
+
+  placement = @place(view, layout.width, layout.height)
+  shader = Shader.new(lighting) catch problem { fail :bad_lighting(problem) }
+  view_painting.paint(
+    @rows,
+    shader.turned(placement.turn),
+    placement,
+    lighting.unknown_color,
+    view.background,
+    layout,
+    edit frame,
+  )
 }
 
 // The view that shows the whole surface as large as fits in a frame, centered and unturned.

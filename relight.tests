@@ -392,3 +392,144 @@ test "a question about a frame with no pixels, or a bad view, is refused" {
   expect surface.pixel_under(view, width, height, 0, 0) fails :bad_frame(:no_pixels)
   expect surface.pixel_under(View { ..view, zoom: 0.0 }, 4, 3, 0, 0) fails :bad_view(:bad_zoom)
 }
+
+// These stand for an unknown pixel or its color, and for the background, among gray levels.
+const u = -1
+const b = -2
+
+// A flat surface that shows these levels under ambient light, row by row.
+fn grays(width: Size, levels: [Int]) -> Surface {
+  surface_of(width, levels.size / width, (x, y) => {
+    level = try u8.of(levels[y * width + x])
+    fitting.Facet {
+      normal: Direction { x: 0.0, y: 0.0, z: 1.0 },
+      color: scaled(white, srgb.decode(level)),
+    }
+  })
+}
+
+const ambient_only = Lighting { lamps: [], ambient: white, shine: 0.0, unknown_color: marker }
+
+// Draws a view, and gives its pixels row by row.
+fn Surface.picture(
+  self,
+  view: View,
+  lighting: Lighting,
+  width: Size,
+  height: Size,
+) -> List<Levels> {
+  var frame = List.filled(width * height * 3, untouched)
+  @render_view(
+    view,
+    lighting,
+    Layout { width, height, stride: width * 3, format: :rgb },
+    edit frame,
+  )
+  frame.chunks(3).map(pixel => Levels { red: pixel[0], green: pixel[1], blue: pixel[2] })
+}
+
+fn Surface.grays_in(
+  self,
+  view: View,
+  width: Size,
+  height: Size,
+  lighting: Lighting = ambient_only,
+) -> List<Int> {
+  @picture(view, lighting, width, height).map(levels => {
+    if levels == marker { return u }
+    if levels == backdrop { return b }
+    expect levels.red == levels.green and levels.green == levels.blue
+    Int(levels.red)
+  })
+}
+
+test "a close view is smooth, and mixes light and not levels" {
+  expect grays(2, [60, 200]).grays_in(view_of(1.0, 0.5, 4.0), 8, 1)
+    == [60, 60, 94, 136, 165, 189, 200, 200]
+}
+
+test "unknown pixels and the background have sharp edges, where a touch finds them" {
+  (surface, view) = (grays(3, [60, u, 200]), view_of(1.5, 0.5, 2.0))
+  expect surface.grays_in(view, 8, 1) == [b, 60, 60, u, u, 200, 200, b]
+  columns: List<Size?> = [none, 0, 0, 1, 1, 2, 2, none]
+  for at, column in columns {
+    expect surface.pixel_under(view, 8, 1, at, 0) == column.map(x => Position { x, y: 0 })
+  }
+}
+
+test "a distant view takes the mean of the known pixels" {
+  (surface, view) = (grays(4, [60, 200, 200, 200, u, 200, 200, u]), view_of(2.0, 1.0, 0.5))
+  expect surface.grays_in(view, 2, 1) == [170, u]
+  expect surface.pixel_under(view, 2, 1, 0, 0) == Position { x: 1, y: 1 }
+  expect surface.pixel_under(view, 2, 1, 1, 0) == Position { x: 3, y: 1 }
+}
+
+test "a view turns clockwise" {
+  surface = grays(3, [60, 128, 200])
+  expect surface.grays_in(view_of(1.5, 0.5, 1.0, 90.0), 1, 3) == [60, 128, 200]
+  expect surface.grays_in(view_of(1.5, 0.5, 1.0, each(-90.0, 270.0)), 1, 3) == [200, 128, 60]
+  expect surface.grays_in(view_of(1.5, 0.5, 1.0, 45.0), 3, 3) == [60, b, b, b, 128, b, b, b, 200]
+}
+
+test "lamps stay with the screen" {
+  normal = Direction { x: -1.0, y: 0.0, z: 1.0 }.unit() else panic("it points somewhere")
+  surface = surface_of(1, 1, (_, _) => fitting.Facet { normal, color: scaled(white, 0.5) })
+  (left, top) = (Direction { x: -1.0, y: 0.0, z: 1.0 }, Direction { x: 0.0, y: -1.0, z: 1.0 })
+  (direction, turn, level) =
+    each((left, 0.0, 188), (left, 90.0, 137), (left, 180.0, 0), (top, 0.0, 137), (top, 90.0, 188))
+  lamps = [Lamp { direction, color: white }]
+  expect surface.grays_in(view_of(0.5, 0.5, 1.0, turn), 1, 1, matte(lamps)) == [level]
+}
+
+test "extreme views are drawn" {
+  surface = grays(3, [60, 128, 200])
+  expect surface.grays_in(view_of(1.5, 0.5, each(1e-30, 5e-324)), 3, 1) == [b, 144, b]
+  expect surface.grays_in(view_of(1.5, 0.5, each(1e30, F64.max_value())), 3, 1) == [128, 128, 128]
+  expect surface.grays_in(view_of(each(1e30, F64.min_value()), 0.5, 1.0), 3, 1) == [b, b, b]
+}
+
+test "light is cut off at white before the mean is taken" {
+  bright = Lighting { ..ambient_only, ambient: scaled(white, each(F32(2.0), F32.max_value())) }
+  expect grays(2, [0, 255]).grays_in(view_of(1.0, 0.5, 0.5), 1, 1, bright) == [188]
+}
+
+test "a view that's refused changes nothing" {
+  (surface, view) = (grays(3, [60, 128, 200]), view_of(1.5, 0.5, 1.0))
+  layout = Layout { width: 2, height: 2, stride: 8, format: :rgba }
+  var frame = List.filled(16, untouched)
+  (bad_view, reason) = each(
+    (View { ..view, zoom: 0.0 }, BadView.bad_zoom),
+    (View { ..view, zoom: -1.0 }, BadView.bad_zoom),
+    (View { ..view, zoom: F64.infinity() }, BadView.bad_zoom),
+    (View { ..view, center_x: F64.nan() }, BadView.bad_center),
+    (View { ..view, turn: F64.infinity() }, BadView.bad_turn),
+  )
+
+  expect surface.render_view(bad_view, ambient_only, layout, edit frame) fails :bad_view(reason)
+
+  (empty, tall) = (Layout { ..layout, width: 0 }, Layout { ..layout, height: 3 })
+  expect surface.render_view(view, ambient_only, empty, edit frame) fails :bad_frame(:no_pixels)
+  expect surface.render_view(view, ambient_only, tall, edit frame) fails :bad_frame(
+    :buffer_too_small
+  )
+
+  dull = Lighting { ..ambient_only, shine: -1.0 }
+  expect surface.render_view(view, dull, layout, edit frame) fails :bad_lighting(:bad_shine)
+  expect frame.all(byte => byte == untouched)
+}
+
+test "a view in a window is opaque, background included, and leaves the rest of the screen alone" {
+  // The screen is 7 x 4, and the window is 5 x 2 with one pixel around it.
+  var screen = List.filled(7 * 4 * 4, untouched)
+  window = Layout { width: 5, height: 2, stride: 7 * 4, format: :bgra }
+  grays(3, [60, u, 200])
+    .render_view(view_of(1.5, 1.0, 1.0), ambient_only, window, edit screen[8 * 4..])
+
+  (kept, empty) = ([untouched; 4], [u8(7), 8, 9, 255])
+  expected = [kept; 8][..]
+    + [empty, [60, 60, 60, 255], [3, 2, 1, 255], [200, 200, 200, 255], empty]
+    + [kept; 2]
+    + [empty; 5]
+    + [kept; 8]
+  for at, pixel in expected { expect screen[at * 4..at * 4 + 4] == pixel }
+}

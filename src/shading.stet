@@ -4,6 +4,7 @@ import ./direction { Direction }
 import ./fitting { Facet }
 import ./row { Block, Colors, lanes }
 import ./srgb { Color }
+import ./turn { Turn }
 
 // A distant lamp. A color of 1, 1, 1 is the lamp that the photographs were taken with.
 pub data Lamp { direction: Direction, color: Color }
@@ -69,6 +70,23 @@ pub fn Shader.new(lighting: Lighting) -> Shader fails BadLighting {
   }
 
   Shader { beams, ambient: lighting.ambient, shine: lighting.shine }
+}
+
+// The same light as a turned surface sees it, since the lamps stay with the screen.
+pub fn Shader.turned(self, turn: Turn) -> Shader {
+  Shader {
+    ..self,
+    beams: @beams.map(beam => Beam {
+      ..beam,
+      toward: on_surface(beam.toward, turn),
+      halfway: on_surface(beam.halfway, turn),
+    }),
+  }
+}
+
+fn on_surface(direction: Direction, turn: Turn) -> Direction {
+  (x, y) = turn.undo(F64(direction.x), F64(direction.y))
+  Direction { x: F32(x), y: F32(y), z: direction.z }
 }
 
 fn is_light(color: Color) -> Bool {

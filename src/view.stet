@@ -72,12 +72,34 @@ fn Coordinate.pixel(self, count: Int) -> Size? {
   if 0 <= pixel < count { pixel } else { none }
 }
 
+// The part of the surface that lies within `reach` of this, along an axis of `count` pixels.
+fn Coordinate.span(self, reach: F64, count: Size) -> Span {
+  claim result.end <= count
+
+  place = @whole + @rest
+  (from, to) = (place - reach, place + reach)
+  Span { from, to, first: from.to_int_clamped(0, count), end: to.ceil().to_int_clamped(0, count) }
+}
+
+// A stretch of one axis. The surface's pixels in `first..end` are at least partly under it.
+pub data Span { from: F64, to: F64, first: Size, end: Size }
+
+// How much of a pixel's side is under this span.
+pub fn Span.share_of(self, pixel: Size) -> F64 {
+  min(@to, F64(pixel) + 1.0) - max(@from, F64(pixel))
+}
+
+// What a frame pixel takes its light from. It's upright on the surface.
+pub data Square { across: Span, down: Span }
+
 // Where a view puts a surface in a frame.
 pub type Placement {
   pub readonly surface: Extent,
   pub readonly frame: Extent,
   pub readonly turn: Turn,
   zoom: F64,
+  // Half of a square's side.
+  reach: F64,
   center_x: Coordinate,
   center_y: Coordinate,
 }
@@ -88,6 +110,7 @@ pub fn Placement.new(view: View, surface: Extent, frame: Extent) -> Placement {
     frame,
     turn: Turn.of(view.turn),
     zoom: view.zoom,
+    reach: 0.5 / min(view.zoom, 1.0),
     center_x: Coordinate.of(view.center_x),
     center_y: Coordinate.of(view.center_y),
   }
@@ -117,4 +140,11 @@ pub fn Placement.pixel_under(self, x: Int, y: Int) -> Position? {
   if not (0 <= x < @frame.width and 0 <= y < @frame.height) { return none }
   (across, down) = @point_under(x, y)
   Position { x: try across.pixel(@surface.width), y: try down.pixel(@surface.height) }
+}
+
+pub fn Placement.square_under(self, x: Int, y: Int) -> Square {
+  require 0 <= x < @frame.width, 0 <= y < @frame.height
+
+  (across, down) = @point_under(x, y)
+  Square { across: across.span(@reach, @surface.width), down: down.span(@reach, @surface.height) }
 }
