@@ -296,6 +296,10 @@ fn random_color(edit rng: random.Rng, limit: F64) -> Color {
 
 // The level of one channel of a known pixel, worked out from the pixel's reported relief.
 fn modeled_level(relief: Relief, lighting: Lighting, channel: fn(Color) -> F32) -> F32 {
+  exact_level(modeled_light(relief, lighting, channel))
+}
+
+fn modeled_light(relief: Relief, lighting: Lighting, channel: fn(Color) -> F32) -> F32 {
   Relief { slope_x, slope_y, color } = relief
   var light = channel(lighting.ambient)
   for lamp in lighting.lamps {
@@ -303,23 +307,32 @@ fn modeled_level(relief: Relief, lighting: Lighting, channel: fn(Color) -> F32) 
     light += channel(lamp.color) * studio.shading(slope_x, slope_y, lamp.direction) * boost
   }
 
-  seen = min(light * channel(color), 1.0)
-  255.0 * if seen <= 0.0031308 { 12.92 * seen } else { 1.055 * seen.pow(1.0 / 2.4) - 0.055 }
+  min(light * channel(color), 1.0)
+}
+
+fn exact_level(light: F32) -> F32 {
+  255.0 * if light <= 0.0031308 { 12.92 * light } else { 1.055 * light.pow(1.0 / 2.4) - 0.055 }
+}
+
+// Some of these are below the table, and some are bright enough to be cut off at white.
+fn random_lamps(edit rng: random.Rng) -> List<Lamp> {
+  List.filled_by(rng.below(7), _ => {
+    (x, y, z) = (F32(rng.normal()), F32(rng.normal()), F32(rng.normal() + 1.0))
+    Lamp { direction: Direction { x, y, z }, color: random_color(edit rng, 1.5) }
+  })
+}
+
+fn random_lighting(edit rng: random.Rng, lamps: [Lamp]) -> Lighting {
+  ambient = random_color(edit rng, 0.3)
+  Lighting { lamps, ambient, shine: F32(8.0 * rng.float()), unknown_color: marker }
 }
 
 test "shiny pictures under several colored lamps are within a level of a plain model" {
   var rng = random.new(each(0..100))
   (width, height) = (37, 4)
   surface = pitted_bowls(width, height)
-
-  // Some of these are below the table, and some are bright enough to be cut off at white.
-  lamps = List.filled_by(rng.below(7), _ => {
-    (x, y, z) = (F32(rng.normal()), F32(rng.normal()), F32(rng.normal() + 1.0))
-    Lamp { direction: Direction { x, y, z }, color: random_color(edit rng, 1.5) }
-  })
-
-  ambient = random_color(edit rng, 0.3)
-  lighting = Lighting { lamps, ambient, shine: F32(8.0 * rng.float()), unknown_color: marker }
+  lamps = random_lamps(edit rng)
+  lighting = random_lighting(edit rng, lamps)
   var frame = List.filled(width * height * 3, untouched)
   surface.render(lighting, Layout { width, height, stride: width * 3, format: :rgb }, edit frame)
 
@@ -532,4 +545,135 @@ test "a view in a window is opaque, background included, and leaves the rest of 
     + [empty; 5]
     + [kept; 8]
   for at, pixel in expected { expect screen[at * 4..at * 4 + 4] == pixel }
+}
+
+// No two pixels are alike, and one in five is unknown.
+fn random_surface(edit rng: random.Rng, width: Size, height: Size) -> Surface {
+  facets: List<fitting.Facet?> = List.filled_by(width * height, _ => {
+    if rng.below(5) == 0 { return none }
+    normal = try Direction { x: F32(rng.normal()), y: F32(rng.normal()), z: 1.5 }.unit()
+    fitting.Facet { normal, color: random_color(edit rng, 1.0) }
+  })
+
+  surface_of(width, height, (x, y) => facets[y * width + x])
+}
+
+test "a centered view at zoom 1 gives the same bytes as drawing with no view" {
+  var rng = random.new(each(0..6))
+  (width, height) = each((1, 1), (2, 3), (17, 4), (131, 70), (5, 200))
+  surface = random_surface(edit rng, width, height)
+  lamps = random_lamps(edit rng)
+  lighting = random_lighting(edit rng, lamps)
+  format = Format.all[rng.below(4)]
+  layout = Layout { width, height, stride: width * format.pixel_size() + rng.below(5), format }
+
+  var direct = List.filled(height * layout.stride, untouched), viewed = copy direct
+  surface.render(lighting, layout, edit direct)
+  view = view_of(F64(width) / 2.0, F64(height) / 2.0, 1.0)
+  surface.render_view(view, lighting, layout, edit viewed)
+  expect viewed == direct
+  expect surface.whole_view(width, height, backdrop) == view
+}
+
+// The level of one channel at a point. This turns the slopes with the coin, and leaves the lamps.
+fn Surface.modeled_mean(
+  self,
+  view: View,
+  lighting: Lighting,
+  point: (F64, F64),
+  channel: fn(Color) -> F32,
+) -> F32 {
+  (cosine, sine) = (F32(view.turn.to_radians().cos()), F32(view.turn.to_radians().sin()))
+  side = max(1.0, 1.0 / view.zoom)
+  (left, top) = (point.0 - side / 2.0, point.1 - side / 2.0)
+  var light = 0.0, area = 0.0
+  for y in top.to_int_clamped(0, @height())..=(top + side).to_int_clamped(0, @height()) {
+    for x in left.to_int_clamped(0, @width())..=(left + side).to_int_clamped(0, @width()) {
+      :known(Relief { slope_x, slope_y, color }) = @pixel(x, y) else continue
+      turned = Relief {
+        slope_x: slope_x * cosine - slope_y * sine,
+        slope_y: slope_x * sine + slope_y * cosine,
+        color,
+      }
+
+      covered = overlap(x, left, side) * overlap(y, top, side)
+      light += covered * F64(modeled_light(turned, lighting, channel))
+      area += covered
+    }
+  }
+
+  exact_level(F32(light / area))
+}
+
+fn overlap(pixel: Int, start: F64, side: F64) -> F64 {
+  (start + side - F64(pixel)).clamp(0.0, 1.0) - (start - F64(pixel)).clamp(0.0, 1.0)
+}
+
+// Compares each pixel of a view, and what a touch finds there, with a plain model.
+fn Surface.expect_true_view(self, view: View, lighting: Lighting, width: Size, height: Size) {
+  for at, levels in @picture(view, lighting, width, height) {
+    (x, y) = (at % width, at / width)
+    (right, down) = (F64(x) + 0.5 - F64(width) / 2.0, F64(y) + 0.5 - F64(height) / 2.0)
+    (distance, angle) = (right.hypot(down) / view.zoom, down.atan2(right) - view.turn.to_radians())
+    point = (view.center_x + distance * angle.cos(), view.center_y + distance * angle.sin())
+    (column, line) = (point.0.floor().to_int_clamped(), point.1.floor().to_int_clamped())
+    under = @pixel_under(view, width, height, x, y)
+    if @pixel(column, line) is :outside {
+      expect under is none and levels == view.background
+      continue
+    }
+
+    expect under == Position { x: column, y: line }
+    if @pixel(column, line) is :unknown {
+      expect levels == lighting.unknown_color
+      continue
+    }
+
+    expect F32(levels.red).is_near(@modeled_mean(view, lighting, point, color => color.red), 0.75)
+    expect F32(levels.green)
+      .is_near(@modeled_mean(view, lighting, point, color => color.green), 0.75)
+    expect F32(levels.blue).is_near(@modeled_mean(view, lighting, point, color => color.blue), 0.75)
+  }
+}
+
+test "any view under several colored lamps is within a level of a plain model" {
+  var rng = random.new(each(0..60))
+  surface = random_surface(edit rng, 1 + rng.below(70), 1 + rng.below(40))
+  lamps = random_lamps(edit rng)
+  view = view_of(
+    F64(surface.width()) * (1.4 * rng.float() - 0.2),
+    F64(surface.height()) * (1.4 * rng.float() - 0.2),
+    (9.0 * rng.float() - 5.0).exp2(),
+    if rng.below(3) == 0 { 90.0 * F64(rng.below(4)) } else { 1000.0 * rng.normal() },
+  )
+
+  surface.expect_true_view(
+    view,
+    random_lighting(edit rng, lamps),
+    1 + rng.below(40),
+    1 + rng.below(30),
+  )
+}
+
+test "any finite view is drawn, with each flat color just where a touch says" (
+  center_x: F64,
+  center_y: F64,
+  zoom: F64,
+  turn: F64,
+  width: Side,
+  height: Side,
+) {
+  (surface, view) = (grays(3, [60, u, 200, 128, 128, u]), view_of(center_x, center_y, zoom, turn))
+  if not ([center_x, center_y, zoom, turn].all(number => number.is_finite()) and zoom > 0.0) {
+    expect surface.picture(view, ambient_only, width, height) fails :bad_view(_)
+    return
+  }
+
+  for at, level in surface.grays_in(view, width, height) {
+    expect match surface.pixel_under(view, width, height, at % width, at / width) {
+      none => level == b
+      some(under) if surface.pixel(under.x, under.y) is :unknown => level == u
+      some(_) => 60 <= level <= 200
+    }
+  }
 }
