@@ -17,7 +17,7 @@ import ./src/stack {
   BadStack, Photo, Sample, Stack, Thresholds, has_usable, is_valid_stack, usable_samples,
 }
 import ./src/view { BadView, Extent, Placement, Position, View }
-import ./src/view_painting
+import ./src/view_painting { FlatColors }
 
 // The relief and color of a photographed object. It keeps nothing that points into the photographs.
 pub type Surface { rows: List<Row>, width: Size, unknown_count: Size }
@@ -221,15 +221,8 @@ export fn Surface.render_view(
 
   placement = @place(view, layout.width, layout.height)
   shader = Shader.new(lighting) catch problem { fail :bad_lighting(problem) }
-  view_painting.paint(
-    @rows,
-    shader.turned(placement.turn),
-    placement,
-    lighting.unknown_color,
-    view.background,
-    layout,
-    edit frame,
-  )
+  colors = FlatColors { unknown: lighting.unknown_color, background: view.background }
+  view_painting.paint(@rows, shader.turned(placement.turn), placement, colors, layout, edit frame)
 }
 
 // The view that shows the whole surface as large as fits in a frame, centered and unturned.

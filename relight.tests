@@ -655,6 +655,35 @@ test "any view under several colored lamps is within a level of a plain model" {
   )
 }
 
+test "a view has no seams between its tiles, whether or not they fit in a patch" {
+  (zoom, turn) = each(
+    (2.7, 0.0),
+    (1.01, 45.0),
+    (0.6, 90.0),
+    (0.19, 45.0),
+    (0.17, 45.0),
+    (0.13, 0.0),
+    (0.12, 180.0),
+    (0.03, 20.0),
+  )
+  var rng = random.new(1)
+  surface = random_surface(edit rng, 330, 290)
+  lamps = [Lamp { direction: Direction { x: 1.0, y: -0.5, z: 0.6 }, color: white }]
+  surface.expect_true_view(
+    view_of(170.21, 140.37, zoom, turn),
+    random_lighting(edit rng, lamps),
+    70,
+    67,
+  )
+}
+
+test "a square that starts just before an edge keeps its weights" {
+  (surface, hair) = (grays(2, [60, 200]), each(1e-15, 1e-9, 1e-7))
+  center_y = each(0.5, 0.5 - hair)
+  expect surface.grays_in(view_of(1.5 - hair, center_y, 1.0), 3, 1) == [60, 200, b]
+  expect surface.grays_in(view_of(1.5 - hair, center_y, 1.0, 180.0), 3, 1) == [b, 200, 60]
+}
+
 test "any finite view is drawn, with each flat color just where a touch says" (
   center_x: F64,
   center_y: F64,

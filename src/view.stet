@@ -41,8 +41,10 @@ pub fn View.problem(self) -> BadView? {
   none
 }
 
+type Count = Int where it >= 0
+
 // The size of a surface or a frame, in pixels.
-pub data Extent { width: Int, height: Int }
+pub data Extent { width: Count, height: Count }
 
 // A pixel of the surface, counting from 0 at the top left.
 pub data Position { x: Size, y: Size }
@@ -62,44 +64,22 @@ fn Coordinate.of(place: F64) -> Coordinate {
   Coordinate { whole: place.round(), rest: place - place.round() }
 }
 
-fn Coordinate.moved(self, step: F64) -> Coordinate { Coordinate { ..self, rest: @rest + step } }
+// A point on the surface's plane, with the column and the row that it's in.
+pub data Point { x: F64, y: F64, column: F64, row: F64 }
 
-// Which of `count` pixels this is in, if any.
-fn Coordinate.pixel(self, count: Int) -> Size? {
-  claim if result is some(pixel) { pixel < count }
+pub inline fn Point.pixel_in(self, surface: Extent) -> Position? {
+  claim if result is some(under) { under.x < surface.width and under.y < surface.height }
 
-  pixel = (@whole + @rest.floor()).to_int_clamped(-1, 1 << 56)
-  if 0 <= pixel < count { pixel } else { none }
+  (x, y) = (@column.to_int_clamped(), @row.to_int_clamped())
+  if 0 <= x < surface.width and 0 <= y < surface.height { Position { x, y } } else { none }
 }
-
-// The part of the surface that lies within `reach` of this, along an axis of `count` pixels.
-fn Coordinate.span(self, reach: F64, count: Size) -> Span {
-  claim result.end <= count
-
-  place = @whole + @rest
-  (from, to) = (place - reach, place + reach)
-  Span { from, to, first: from.to_int_clamped(0, count), end: to.ceil().to_int_clamped(0, count) }
-}
-
-// A stretch of one axis. The surface's pixels in `first..end` are at least partly under it.
-pub data Span { from: F64, to: F64, first: Size, end: Size }
-
-// How much of a pixel's side is under this span.
-pub fn Span.share_of(self, pixel: Size) -> F64 {
-  min(@to, F64(pixel) + 1.0) - max(@from, F64(pixel))
-}
-
-// What a frame pixel takes its light from. It's upright on the surface.
-pub data Square { across: Span, down: Span }
 
 // Where a view puts a surface in a frame.
 pub type Placement {
   pub readonly surface: Extent,
   pub readonly frame: Extent,
   pub readonly turn: Turn,
-  zoom: F64,
-  // Half of a square's side.
-  reach: F64,
+  pub readonly zoom: F64,
   center_x: Coordinate,
   center_y: Coordinate,
 }
@@ -110,41 +90,34 @@ pub fn Placement.new(view: View, surface: Extent, frame: Extent) -> Placement {
     frame,
     turn: Turn.of(view.turn),
     zoom: view.zoom,
-    reach: 0.5 / min(view.zoom, 1.0),
     center_x: Coordinate.of(view.center_x),
     center_y: Coordinate.of(view.center_y),
   }
 }
 
-// The point of the surface under the middle of a frame pixel.
-fn Placement.point_under(self, x: Int, y: Int) -> (Coordinate, Coordinate) {
-  require 0 <= x < @frame.width, 0 <= y < @frame.height
+// The side of the square that a frame pixel takes its light from.
+pub fn Placement.square_side(self) -> F64 { 1.0 / min(@zoom, 1.0) }
 
+// The point under the middle of a frame pixel.
+pub inline fn Placement.point_under(self, x: Count, y: Count) -> Point {
   (across, down) = @turn.undo(from_middle(x, @frame.width), from_middle(y, @frame.height))
 
   // Multiplying by 1 / zoom would round twice, and miss edges that a point is exactly on.
-  (@center_x.moved(across / @zoom), @center_y.moved(down / @zoom))
+  (rest_x, rest_y) = (@center_x.rest + across / @zoom, @center_y.rest + down / @zoom)
+  Point {
+    x: @center_x.whole + rest_x,
+    y: @center_y.whole + rest_y,
+    column: @center_x.whole + rest_x.floor(),
+    row: @center_y.whole + rest_y.floor(),
+  }
 }
 
 // How far a pixel's middle is past the middle of `count` pixels.
-fn from_middle(pixel: Int, count: Int) -> F64 {
-  require 0 <= pixel < count
-
-  (before, after) = (pixel, count - 1 - pixel)
-  F64(before - after) / 2.0
+inline fn from_middle(pixel: Count, count: Count) -> F64 {
+  F64(pixel - count / 2) + if count % 2 == 0 { 0.5 } else { 0.0 }
 }
 
 pub fn Placement.pixel_under(self, x: Int, y: Int) -> Position? {
-  claim if result is some(under) { under.x < @surface.width and under.y < @surface.height }
-
   if not (0 <= x < @frame.width and 0 <= y < @frame.height) { return none }
-  (across, down) = @point_under(x, y)
-  Position { x: try across.pixel(@surface.width), y: try down.pixel(@surface.height) }
-}
-
-pub fn Placement.square_under(self, x: Int, y: Int) -> Square {
-  require 0 <= x < @frame.width, 0 <= y < @frame.height
-
-  (across, down) = @point_under(x, y)
-  Square { across: across.span(@reach, @surface.width), down: down.span(@reach, @surface.height) }
+  @point_under(x, y).pixel_in(@surface)
 }

@@ -1,18 +1,27 @@
 // Writes a view of a lit surface into the caller's frame buffer.
 
-import ./averaging
-import ./picture { Layout }
+import ./picture { Format, Layout }
 import ./row { Row }
 import ./shading { Levels, Shader }
-import ./srgb
+import ./sight { Sight }
 import ./view { Placement }
+
+// The colors that are drawn just as they're given.
+pub data FlatColors { unknown: Levels, background: Levels }
+
+fn FlatColors.levels_for(self, sight: Sight) -> Levels {
+  match sight {
+    :off_surface => @background
+    :unknown => @unknown
+    :lit(levels) => levels
+  }
+}
 
 pub fn paint(
   rows: [Row],
   shader: Shader,
   placement: Placement,
-  unknown_color: Levels,
-  background: Levels,
+  colors: FlatColors,
   layout: Layout,
   edit frame: [u8],
 ) {
@@ -20,29 +29,34 @@ pub fn paint(
   proved require rows.size == placement.surface.height
   proved require every row in rows { row.width() == placement.surface.width }
 
-  (pixel_size, red_offset) = (layout.format.pixel_size(), layout.format.red_offset())
-  frame.parallel_chunks(layout.stride, (start, edit line) => {
-    y = start / layout.stride
-    if y >= layout.height { return }
-    for x in 0..layout.width {
-      levels = match placement.pixel_under(x, y) {
-        none => background
-        some(under) if not rows[under.y].is_known[under.x] => unknown_color
-        some(_) => {
-          light = averaging.mean_light(rows, shader, placement.square_under(x, y))
-          Levels {
-            red: srgb.encode(light.red),
-            green: srgb.encode(light.green),
-            blue: srgb.encode(light.blue),
-          }
-        }
-      }
-
-      at = x * pixel_size
-      line[at + red_offset] = levels.red
-      line[at + 1] = levels.green
-      line[at + 2 - red_offset] = levels.blue
-      if pixel_size == 4 { line[at + 3] = 255 }
+  band_height = min(sight.band_height(placement), layout.height)
+  row_size = layout.width * layout.format.pixel_size()
+  frame.parallel_chunks(layout.stride * band_height, (start, edit band) => {
+    top = start / layout.stride
+    if top >= layout.height { return }
+    for y, sights in sight.band(
+      rows,
+      shader,
+      placement,
+      top,
+      min(band_height, layout.height - top),
+    ) {
+      at = y * layout.stride
+      paint_line(sights, colors, layout.format, edit band[at..at + row_size])
     }
   })
+}
+
+fn paint_line(sights: [Sight], colors: FlatColors, format: Format, edit pixels: [u8]) {
+  require pixels.size == sights.size * format.pixel_size()
+
+  (pixel_size, red_offset) = (format.pixel_size(), format.red_offset())
+  for x, sight in sights {
+    levels = colors.levels_for(sight)
+    at = x * pixel_size
+    pixels[at + red_offset] = levels.red
+    pixels[at + 1] = levels.green
+    pixels[at + 2 - red_offset] = levels.blue
+    if pixel_size == 4 { pixels[at + 3] = 255 }
+  }
 }
