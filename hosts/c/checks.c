@@ -36,6 +36,13 @@ static void render(const relight_Surface *surface, float lamp_x, uint8_t *frame)
   CHECK(relight_Surface_render(surface, &lighting, &FRAME, bytes).kind == relight_NothingOrBadRender_ok);
 }
 
+static relight_NothingOrBadRender try_view(const relight_Surface *surface, relight_View view, float lamp_x, uint8_t *frame) {
+  relight_Lamp lamp = {.direction = {lamp_x, 0.3f, 0.5f}, .color = {1, 1, 1}};
+  relight_Lighting lighting = {.lamps = {&lamp, 1}, .shine = 2, .unknown_color = {1, 2, 3}};
+  memset(frame, UNTOUCHED, FRAME_SIZE);
+  return relight_Surface_render_view(surface, &view, &lighting, &FRAME, (relight_MutableBytes){frame, FRAME_SIZE});
+}
+
 static double degrees_between(relight_Relief a, relight_Relief b) {
   double dot = 1.0 + (double)a.slope_x * b.slope_x + (double)a.slope_y * b.slope_y;
   double lengths = hypot(1, hypot(a.slope_x, a.slope_y)) * hypot(1, hypot(b.slope_x, b.slope_y));
@@ -112,10 +119,43 @@ static void check_only_pixels_are_written(const relight_Photo *photos, int count
   free(locked);
 }
 
+// The frame ends at a page that can't be touched, and has padding between its rows.
+static void check_views(const relight_Photo *photos, int count) {
+  static uint8_t direct[FRAME_SIZE];
+  uint8_t *frame = fenced_copy(direct, FRAME_SIZE, PROT_READ | PROT_WRITE);
+  relight_Surface surface = fit(photos, count);
+  relight_ViewOrBadRender whole = relight_Surface_whole_view(&surface, SIZE, SIZE, &(relight_Levels){4, 5, 6});
+  CHECK(whole.kind == relight_ViewOrBadRender_ok && whole.ok.zoom == 1);
+  render(&surface, -1, direct);
+  CHECK(try_view(&surface, whole.ok, -1, frame).kind == relight_NothingOrBadRender_ok);
+  CHECK(memcmp(frame, direct, FRAME_SIZE) == 0);
+
+  const double zooms[] = {5e-324, 0.01, 0.15, 0.7, 4, 1e308};
+  for (int i = 0; i < 6 * 4; i++) {
+    relight_View view = {.center_x = 100, .center_y = 77.7, .zoom = zooms[i / 4], .turn = i % 4 * 45, .background = {4, 5, 6}};
+    CHECK(try_view(&surface, view, -1, frame).kind == relight_NothingOrBadRender_ok);
+    for (int at = 0; at < FRAME_SIZE; at++) {
+      relight_PositionOrNone under = relight_Surface_pixel_under(&surface, &view, SIZE, SIZE, at % STRIDE / 4, at / STRIDE).ok;
+      int channel = at % STRIDE % 4;
+      if (at % STRIDE >= ROW_SIZE) CHECK(frame[at] == UNTOUCHED);
+      else if (channel == 3) CHECK(frame[at] == 255);
+      else if (!under.is_some) CHECK(frame[at] == 6 - channel);
+      else if (relight_Surface_pixel(&surface, under.value.x, under.value.y).kind == relight_Pixel_unknown) CHECK(frame[at] == 3 - channel);
+    }
+  }
+
+  relight_NothingOrBadRender drawn = try_view(&surface, (relight_View){.zoom = NAN}, -1, frame);
+  CHECK(drawn.kind == relight_NothingOrBadRender_failed && drawn.failed.kind == relight_BadRender_bad_view);
+  CHECK(drawn.failed.bad_view == relight_BadView_bad_zoom);
+  for (int at = 0; at < FRAME_SIZE; at++) CHECK(frame[at] == UNTOUCHED);
+  relight_drop_Surface(&surface);
+}
+
 typedef struct {
   const relight_Surface *surface;
   float lamp_x;
-  uint8_t expected[FRAME_SIZE], frame[FRAME_SIZE];
+  relight_View view;
+  uint8_t expected[FRAME_SIZE], expected_view[FRAME_SIZE], frame[FRAME_SIZE];
 } Visitor;
 
 static void *visit(void *argument) {
@@ -123,6 +163,8 @@ static void *visit(void *argument) {
   for (int i = 0; i < 20; i++) {
     render(visitor->surface, visitor->lamp_x, visitor->frame);
     CHECK(memcmp(visitor->frame, visitor->expected, FRAME_SIZE) == 0);
+    try_view(visitor->surface, visitor->view, visitor->lamp_x, visitor->frame);
+    CHECK(memcmp(visitor->frame, visitor->expected_view, FRAME_SIZE) == 0);
   }
   return NULL;
 }
@@ -137,6 +179,8 @@ static void check_threads(const relight_Photo *photos, int count) {
     visitors[i].surface = &shared;
     visitors[i].lamp_x = i - 1.5f;
     render(&alone, visitors[i].lamp_x, visitors[i].expected);
+    visitors[i].view = (relight_View){.center_x = 150, .center_y = 120, .zoom = 0.1 + i * i * 0.5, .turn = 40 * i};
+    CHECK(try_view(&alone, visitors[i].view, visitors[i].lamp_x, visitors[i].expected_view).kind == relight_NothingOrBadRender_ok);
   }
 
   relight_limit_threads(4);
@@ -219,6 +263,48 @@ static void check_time_on_arc(void) {
   }
 }
 
+// A flat gray surface, every pixel of which is alike.
+static relight_Surface fit_gray(int width, int height) {
+  size_t size = 3 * (size_t)width * height;
+  uint8_t *pixels = memset(allocate(size, 1), 180, size);
+  relight_Layout layout = {.width = width, .height = height, .stride = 3 * width, .format = relight_Format_rgb};
+  relight_Photo photos[3];
+  for (int i = 0; i < 3; i++) photos[i] = (relight_Photo){.pixels = {pixels, size}, .layout = layout, .light = lamp_at(2.1f * i, 45)};
+  relight_Surface surface = fit(photos, 3);
+  free(pixels);
+  return surface;
+}
+
+// The least processor time of a few drawings of a gray surface, which has to come out evenly gray.
+static double seconds_to_view(const relight_Surface *gray, double zoom, double turn, int width, int height) {
+  static uint8_t frame[FRAME_SIZE];
+  relight_View view = {relight_Surface_width(gray) / 2.0, relight_Surface_height(gray) / 2.0, .zoom = zoom, .turn = turn};
+  relight_Lighting lighting = {.ambient = {M_SQRT1_2, M_SQRT1_2, M_SQRT1_2}};
+  relight_Layout layout = {.width = width, .height = height, .stride = 3 * width, .format = relight_Format_rgb};
+  relight_MutableBytes bytes = {frame, FRAME_SIZE};
+  double least = INFINITY;
+  for (int i = 0; i < 9; i++) {
+    clock_t start = clock();
+    CHECK(relight_Surface_render_view(gray, &view, &lighting, &layout, bytes).kind == relight_NothingOrBadRender_ok);
+    least = fmin(least, (double)(clock() - start) / CLOCKS_PER_SEC);
+  }
+  for (int at = 0; at < 3 * width * height; at++) CHECK(frame[at] == 180);
+  return least;
+}
+
+// A view takes no longer for the parts of the surface that it doesn't show.
+static void check_time_of_views(void) {
+  relight_limit_threads(1);
+  relight_Surface small = fit_gray(64, 64), large = fit_gray(2048, 2048);
+  CHECK(seconds_to_view(&large, 4, 30, 128, 128) <= 4 * seconds_to_view(&small, 4, 30, 128, 128));
+
+  // One pixel that covers it all has to shade it all. A thin frame from corner to corner doesn't.
+  double all = seconds_to_view(&large, 1e-30, 0, 1, 1);
+  CHECK(seconds_to_view(&large, 1, 45, 2800, 1) <= all / 8);
+  relight_drop_Surface(&small);
+  relight_drop_Surface(&large);
+}
+
 int main(void) {
   Coin coin = coin_strike(SIZE);
   check_recovery(&coin, 8, (Limits){.degrees = 0.7, .color = 0.005, .unknown = 0.001, .wrong = 0.0005});
@@ -233,9 +319,11 @@ int main(void) {
 
   relight_Photo *photos = coin_photograph(&coin, 12);
   check_only_pixels_are_written(photos, 12);
+  check_views(photos, 12);
   check_threads(photos, 12);
   check_refusals(photos);
   photos_free(photos, 12);
   coin_free(&coin);
   check_time_on_arc();
+  check_time_of_views();
 }
