@@ -11,7 +11,7 @@ compile() {
 
 compile exhibit
 dist/exhibit > dist/coin.ppm
-test "$(wc -c < dist/coin.ppm)" -eq $((16 + 1536 * 512 * 3))
+test "$(wc -c < dist/coin.ppm)" -eq $((16 + 2048 * 512 * 3))
 
 compile checks
 dist/checks
