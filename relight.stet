@@ -12,6 +12,7 @@ import ./src/picture { BadLayout, Layout }
 import ./src/repeats
 import ./src/row { Row }
 import ./src/shading { BadLighting, Levels, Lighting, Shader }
+import ./src/sight
 import ./src/srgb { Color }
 import ./src/stack {
   BadStack, Photo, Sample, Stack, Thresholds, has_usable, is_valid_stack, usable_samples,
@@ -215,14 +216,56 @@ export fn Surface.render_view(
       and view.is_valid()
       and lighting.is_valid())
 
+  // The background and the unknown color are drawn just where a touch says that they belong.
+  claim if succeeds {
+    every y in 0..layout.height {
+      every x in 0..layout.width {
+        if @pixel_under(view, layout.width, layout.height, x, y) is none {
+          painting.shows(frame, layout.offset_of(x, y), layout.format, view.background)
+        }
+      }
+    }
+  }
+
+  claim if succeeds {
+    every y in 0..layout.height {
+      every x in 0..layout.width {
+        if @pixel_under(view, layout.width, layout.height, x, y) is some(under)
+            and @pixel(under.x, under.y) is :unknown {
+          painting.shows(frame, layout.offset_of(x, y), layout.format, lighting.unknown_color)
+        }
+      }
+    }
+  }
+
+  // Any other pixel is worked out from the shader and the placement, which have neither color.
+  claim if succeeds {
+    placed = @place(view, layout.width, layout.height)
+    seen = sight.look(@rows, Shader.new(lighting).turned(placed.turn), placed)
+    every y in 0..layout.height {
+      every x in 0..layout.width {
+        if placed.pixel_under(x, y) is some(under) and @pixel(under.x, under.y) is :known(_) {
+          seen[y][x] is :lit(levels)
+            and painting.shows(frame, layout.offset_of(x, y), layout.format, levels)
+        }
+      }
+    }
+  }
+
   if layout.problem(layout.width, layout.height, frame.size) is some(problem) {
     fail :bad_frame(problem)
   }
 
   placement = @place(view, layout.width, layout.height)
   shader = Shader.new(lighting) catch problem { fail :bad_lighting(problem) }
+  sights = sight.look(@rows, shader.turned(placement.turn), placement)
   colors = FlatColors { unknown: lighting.unknown_color, background: view.background }
-  view_painting.paint(@rows, shader.turned(placement.turn), placement, colors, layout, edit frame)
+  view_painting.paint(sights, colors, layout, edit frame)
+  prove every y in 0..layout.height {
+    every x in 0..layout.width {
+      @pixel_under(view, layout.width, layout.height, x, y) == placement.pixel_under(x, y)
+    }
+  }
 }
 
 // The view that shows the whole surface as large as fits in a frame, centered and unturned.

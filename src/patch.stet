@@ -12,6 +12,10 @@ const max_side = 256
 
 type Length = Int where 1 <= it <= max_side
 
+// A patch can hang over the surface's left or top edge.
+const largest_surface = 1 << 56
+type Start = Int where -max_side <= it <= largest_surface
+
 // Whole blocks of the surface, row by row. Any that are off the surface count as unknown.
 pub type Patch {
   left: Int,
@@ -46,10 +50,10 @@ pub fn Patch.new(
 }
 
 // The first pixel that these squares touch along one axis, and the one after the last.
-fn touched(centers: [F64; 4], square_side: F64, reach: Length, count: Int) -> (Int, Int)? {
+fn touched(centers: [F64; 4], square_side: F64, reach: Length, count: Int) -> (Start, Int)? {
   low = min(min(centers[0], centers[1]), min(centers[2], centers[3]))
   high = max(max(centers[0], centers[1]), max(centers[2], centers[3]))
-  first = try (low - square_side / 2.0).floor().to_int(-max_side, 1 << 56)
+  first = try (low - square_side / 2.0).floor().to_int(-max_side, largest_surface)
   end = reach + try (high - square_side / 2.0).floor().to_int(first, first + max_side - reach)
   if first < count and end > 0 { (first, end) } else { none }
 }
@@ -59,9 +63,9 @@ const no_block = Block {}
 simd fn shade(
   rows: [Row],
   shader: Shader,
-  first_block: Int,
+  first_block: Start,
   blocks_across: Length,
-  top: Int,
+  top: Start,
   height: Length,
 ) -> List<Shares> {
   var shares = List<Shares>()
@@ -81,7 +85,7 @@ fn blocks_of(rows: [Row], y: Int) -> [Block] {
   if rows.get(y) is some(row) { row.blocks } else { [] }
 }
 
-type Index = i32 where 0 <= it <= 2 * max_side
+type Index = i32 where 0 <= it <= max_side * lanes
 
 // The mean light under the square around each of these points, which lie between the corners.
 pub inline fn Patch.mean_lights(self, xs: [F64; lanes], ys: [F64; lanes]) -> Colors {

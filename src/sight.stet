@@ -6,31 +6,70 @@ import ./patch { Patch }
 import ./row { Colors, Row, lanes }
 import ./shading { Levels, Shader }
 import ./srgb
-import ./view { Placement, Point }
+import ./view { Placement, Point, Position }
 
 pub type Sight = off_surface | unknown | lit(Levels)
+
+// Whether this is the right kind of sight for a frame pixel with this under it.
+pub spec fn Sight.suits(self, rows: [Row], under: Position?) -> Bool {
+  some(Position { x, y }) = under else return self is :off_surface
+  y < rows.size
+    and x < rows[y].width()
+    and if rows[y].is_known[x] { self is :lit(_) } else { self is :unknown }
+}
+
+pub spec fn is_line_of(sights: [Sight], rows: [Row], placement: Placement, y: Int) -> Bool {
+  sights.size == placement.frame.width
+    and every x in 0..sights.size { sights[x].suits(rows, placement.pixel_under(x, y)) }
+}
+
+pub spec fn is_surface_of(rows: [Row], placement: Placement) -> Bool {
+  rows.size == placement.surface.height
+    and every row in rows { row.width() == placement.surface.width }
+}
 
 // The frame is worked out in tiles, each of which shades just the part of the surface under it.
 const tile_side = 2 * lanes
 
-// How many of the frame's lines to work out together. A distant view has the surface in a few
-// lines, which still have to be shared among the cores.
-pub fn band_height(placement: Placement) -> Size {
-  (256.0 * placement.zoom).to_int_clamped(1, tile_side)
+// What each pixel of the frame shows, line by line.
+pub fn look(rows: [Row], shader: Shader, placement: Placement) -> List<List<Sight>> {
+  proved require is_surface_of(rows, placement)
+  proved require placement.frame.width <= 1 << 56 and placement.frame.height <= 1 << 56
+  claim result.size == placement.frame.height
+  claim every y in 0..result.size { is_line_of(result[y], rows, placement, y) }
+
+  // A distant view has the surface in a few lines, which still have to be shared among the cores.
+  band_height = (256.0 * placement.zoom).to_int_clamped(1, tile_side)
+  var lines = List.filled(placement.frame.height, List<Sight>())
+  lines.parallel_chunks(
+    band_height,
+    (top, edit band) => look_at_band(rows, shader, placement, top, edit band),
+  )
+  lines
 }
 
-// What the frame shows in `height` lines, from the one at `top`.
-pub fn band(
+fn look_at_band(
   rows: [Row],
   shader: Shader,
   placement: Placement,
   top: Size,
-  height: Size,
-) -> List<List<Sight>> {
+  edit lines: [List<Sight>],
+) {
+  proved require is_surface_of(rows, placement)
+  proved require placement.frame.width <= 1 << 56
+    and top < top + lines.size <= placement.frame.height <= 1 << 56
+  claim every y in 0..lines.size { is_line_of(lines[y], rows, placement, top + y) }
+
   width = placement.frame.width
-  var lines = List.filled_by(height, _ => List.filled(width, Sight.off_surface))
+  for edit line in lines { line = List.filled(width, Sight.off_surface) }
   for left in 0..width by tile_side {
-    (right, bottom) = (left + tile_side - 1, top + height - 1)
+    invariant every y in 0..lines.size {
+      lines[y].size == width and every x in 0..min(left, width) {
+        lines[y][x].suits(rows, placement.pixel_under(x, top + y))
+      }
+    }
+
+    (right, bottom) = (left + tile_side - 1, top + lines.size - 1)
     corners = [
       placement.point_under(left, top),
       placement.point_under(right, top),
@@ -40,6 +79,13 @@ pub fn band(
 
     patch = Patch.new(rows, placement.surface, shader, corners, placement.square_side())
     for y, edit line in lines {
+      invariant every at in 0..lines.size {
+        lines[at].size == width
+          and every x in 0..min(if at < y { left + tile_side } else { left }, width) {
+            lines[at][x].suits(rows, placement.pixel_under(x, top + at))
+          }
+      }
+
       look_along(
         rows,
         shader,
@@ -51,8 +97,6 @@ pub fn band(
       )
     }
   }
-
-  lines
 }
 
 // Works out one line of a tile. Without a patch, each square is shaded by itself.
@@ -65,6 +109,10 @@ simd fn look_along(
   y: Size,
   edit sights: [Sight],
 ) {
+  proved require is_surface_of(rows, placement)
+  proved require left + sights.size <= placement.frame.width and y < placement.frame.height
+  claim every x in 0..sights.size { sights[x].suits(rows, placement.pixel_under(left + x, y)) }
+
   for start in 0..sights.size by lanes {
     var xs = [0.0; lanes], ys = [0.0; lanes], columns = [0.0; lanes], lines = [0.0; lanes]
     for k in 0..lanes {

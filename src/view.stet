@@ -47,7 +47,7 @@ type Count = Int where it >= 0
 pub data Extent { width: Count, height: Count }
 
 // A pixel of the surface, counting from 0 at the top left.
-pub data Position { x: Size, y: Size }
+pub data Position { x: Count, y: Count }
 
 // Shows all of a surface, as large as fits in the frame.
 pub fn View.whole(surface: Extent, frame: Extent, background: Levels) -> View {
@@ -120,4 +120,16 @@ inline fn from_middle(pixel: Count, count: Count) -> F64 {
 pub fn Placement.pixel_under(self, x: Int, y: Int) -> Position? {
   if not (0 <= x < @frame.width and 0 <= y < @frame.height) { return none }
   @point_under(x, y).pixel_in(@surface)
+}
+
+pub proof fn background_moves_nothing(
+  view: View,
+  background: Levels,
+  surface: Extent,
+  frame: Extent,
+) {
+  claim identical(
+    Placement.new(View { ..view, background }, surface, frame),
+    Placement.new(view, surface, frame),
+  )
 }

@@ -1,15 +1,14 @@
 // Writes a view of a lit surface into the caller's frame buffer.
 
+import ./painting { shows }
 import ./picture { Format, Layout }
-import ./row { Row }
-import ./shading { Levels, Shader }
+import ./shading { Levels }
 import ./sight { Sight }
-import ./view { Placement }
 
 // The colors that are drawn just as they're given.
 pub data FlatColors { unknown: Levels, background: Levels }
 
-fn FlatColors.levels_for(self, sight: Sight) -> Levels {
+pub fn FlatColors.levels_for(self, sight: Sight) -> Levels {
   match sight {
     :off_surface => @background
     :unknown => @unknown
@@ -17,38 +16,30 @@ fn FlatColors.levels_for(self, sight: Sight) -> Levels {
   }
 }
 
-pub fn paint(
-  rows: [Row],
-  shader: Shader,
-  placement: Placement,
-  colors: FlatColors,
-  layout: Layout,
-  edit frame: [u8],
-) {
-  proved require layout.fits(placement.frame.width, placement.frame.height, frame.size)
-  proved require rows.size == placement.surface.height
-  proved require every row in rows { row.width() == placement.surface.width }
+pub fn paint(lines: [List<Sight>], colors: FlatColors, layout: Layout, edit frame: [u8]) {
+  proved require layout.fits(layout.width, lines.size, frame.size)
+  proved require every line in lines { line.size == layout.width }
+  claim every at in 0..frame.size { layout.is_in_pixel(at) or frame[at] == (old frame)[at] }
+  claim every y in 0..lines.size {
+    every x in 0..layout.width {
+      shows(frame, layout.offset_of(x, y), layout.format, colors.levels_for(lines[y][x]))
+    }
+  }
 
-  band_height = min(sight.band_height(placement), layout.height)
   row_size = layout.width * layout.format.pixel_size()
-  frame.parallel_chunks(layout.stride * band_height, (start, edit band) => {
-    top = start / layout.stride
-    if top >= layout.height { return }
-    for y, sights in sight.band(
-      rows,
-      shader,
-      placement,
-      top,
-      min(band_height, layout.height - top),
-    ) {
-      at = y * layout.stride
-      paint_line(sights, colors, layout.format, edit band[at..at + row_size])
+  frame.parallel_chunks(layout.stride, (start, edit line) => {
+    y = start / layout.stride
+    if y < lines.size {
+      paint_line(lines[y], colors, layout.format, edit line[..row_size])
     }
   })
 }
 
 fn paint_line(sights: [Sight], colors: FlatColors, format: Format, edit pixels: [u8]) {
   require pixels.size == sights.size * format.pixel_size()
+  claim every x in 0..sights.size {
+    shows(pixels, x * format.pixel_size(), format, colors.levels_for(sights[x]))
+  }
 
   (pixel_size, red_offset) = (format.pixel_size(), format.red_offset())
   for x, sight in sights {
