@@ -63,12 +63,6 @@ fn look_at_band(
   width = placement.frame.width
   for edit line in lines { line = List.filled(width, Sight.off_surface) }
   for left in 0..width by tile_side {
-    invariant every y in 0..lines.size {
-      lines[y].size == width and every x in 0..min(left, width) {
-        lines[y][x].suits(rows, placement.pixel_under(x, top + y))
-      }
-    }
-
     (right, bottom) = (left + tile_side - 1, top + lines.size - 1)
     corners = [
       placement.point_under(left, top),
@@ -114,6 +108,10 @@ simd fn look_along(
   claim every x in 0..sights.size { sights[x].suits(rows, placement.pixel_under(left + x, y)) }
 
   for start in 0..sights.size by lanes {
+    invariant every x in 0..min(start, sights.size) {
+      sights[x].suits(rows, placement.pixel_under(left + x, y))
+    }
+
     var xs = [0.0; lanes], ys = [0.0; lanes], columns = [0.0; lanes], lines = [0.0; lanes]
     for k in 0..lanes {
       point = placement.point_under(left + start + k, y)
@@ -129,7 +127,14 @@ simd fn look_along(
     }
 
     for k in 0..min(lanes, sights.size - start) {
+      invariant every x in 0..start + k {
+        sights[x].suits(rows, placement.pixel_under(left + x, y))
+      }
+
       point = Point { x: xs[k], y: ys[k], column: columns[k], row: lines[k] }
+
+      // Drawing goes by the very point that a touch does.
+      prove identical(point, placement.point_under(left + start + k, y))
       sights[start + k] = match point.pixel_in(placement.surface) {
         none => :off_surface
         some(under) if not rows[under.y].is_known[under.x] => :unknown

@@ -51,6 +51,10 @@ pub data Position { x: Count, y: Count }
 
 // Shows all of a surface, as large as fits in the frame.
 pub fn View.whole(surface: Extent, frame: Extent, background: Levels) -> View {
+  claim if surface.width >= 1 and surface.height >= 1 and frame.width >= 1 and frame.height >= 1 {
+    result.is_valid()
+  }
+
   (width, height) = (F64(surface.width), F64(surface.height))
   zoom = min(F64(frame.width) / width, F64(frame.height) / height)
   View { center_x: width / 2.0, center_y: height / 2.0, zoom, turn: 0.0, background }
