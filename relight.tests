@@ -563,7 +563,20 @@ test "a centered view at zoom 1 gives the same bytes as drawing with no view" {
   (width, height) = each((1, 1), (2, 3), (17, 4), (131, 70), (5, 200))
   surface = random_surface(edit rng, width, height)
   lamps = random_lamps(edit rng)
-  lighting = random_lighting(edit rng, lamps)
+  usual = random_lighting(edit rng, lamps)
+
+  // Lights this large overflow, and have to come out the same way too.
+  blinding = lamps.map(lamp => Lamp {
+    ..lamp,
+    color: Color { red: F32.max_value(), green: 0.0, blue: 1e-38 },
+  })
+
+  lighting = if each(false, true) {
+    Lighting { ..usual, lamps: blinding, shine: F32.max_value() }
+  } else {
+    usual
+  }
+
   format = Format.all[rng.below(4)]
   layout = Layout { width, height, stride: width * format.pixel_size() + rng.below(5), format }
 

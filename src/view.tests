@@ -55,3 +55,14 @@ test "the middle of the largest frame is found exactly" {
   expect placement.pixel_under(middle + 2, middle + 1) == Position { x: 2, y: 1 }
   expect placement.pixel_under(middle - 1, middle) is none
 }
+
+test "a centered view at zoom 1 moves no pixel, on a surface of any size" (
+  x: u32,
+  y: u32,
+  right: u32,
+  below: u32,
+) {
+  size = Extent { width: Int(x) + 1 + right, height: Int(y) + 1 + below }
+  placement = Placement.new(View.whole(size, size, plain.background), size, size)
+  expect placement.pixel_under(x, y) == Position { x, y }
+}
