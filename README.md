@@ -4,14 +4,15 @@ A library for C that recovers a worn coin's relief from photographs, and renders
 You pass in photographs from one camera position, each with its light's direction. The library
 discards shadows and glints, and fits each pixel's slope and color. A pixel that the photographs
 don't settle is marked unknown. It then draws the coin into your frame buffer, under any number of
-colored lamps. Loading pictures and reading the touch screen are up to you.
+colored lamps, and at any zoom and turn. Loading pictures and reading the touch screen are up to you.
 
 ## Try it
     stet release relight.stet --lib c -o dist/c
     cc -O2 -Idist/c hosts/c/exhibit.c hosts/c/coin.c dist/c/librelight.a -pthread -lm -o dist/exhibit
     dist/exhibit > dist/coin.ppm
 
-That photographs a made-up coin, and draws it with the lamp in three places.
+That photographs a made-up coin, and draws it with the lamp in three places, and then close up and
+turned.
 
 ## Use it
 ```c
@@ -42,9 +43,9 @@ bool show_coin(const relight_Photo *photos, size_t count, uint8_t *screen, int64
 
 - **Directions** point toward the lamp, with x to the right, y *down* and z toward the camera. If
   your light positions have y up, as RTI's .lp files do, negate it.
-- **Pictures** are 8-bit sRGB, as rgb, bgr, rgba or bgra, with any padding between rows. The frame
-  has to be the photographs' size, so scale those as you load them. It can be a window in a larger
-  screen, as in hosts/c/exhibit.c.
+- **Pictures** are 8-bit sRGB, as rgb, bgr, rgba or bgra, with any padding between rows.
+  `relight_Surface_render` needs a frame of the photographs' size, and a view takes any. A frame can
+  be a window in a larger screen, as in hosts/c/exhibit.c.
 - **Take 12 or more photographs,** or 24 or more of a glossy coin, with the same exposure and lamp
   brightness, and the lamps at several heights. Three can fix a slope, but it takes at least five
   to tell which sample is a faint glint, and more if the lamps are unevenly spaced.
@@ -64,6 +65,39 @@ it's fitted.
 | 24 of 1080 × 1080 | 0.4 s | 2 ms |
 | 48 of 2048 × 2048 | 2.5 s | 6 ms |
 | 48 of 4096 × 4096 | 9 s | 21 ms |
+
+## Zoom, drag and turn
+```c
+// Draws the middle of a coin four times as large as fits the screen, and turned by 30 degrees.
+bool show_close_up(const relight_Surface *coin, const relight_Lighting *lighting,
+                   const relight_Layout *layout, relight_MutableBytes frame) {
+  relight_Levels background = {0, 0, 0};
+  relight_ViewOrBadRender whole = relight_Surface_whole_view(coin, layout->width, layout->height, &background);
+  if (whole.kind != relight_ViewOrBadRender_ok) return false;
+
+  relight_View view = whole.ok;  // To drag, move view.center_x and view.center_y.
+  view.zoom *= 4;
+  view.turn = 30;
+  return relight_Surface_render_view(coin, &view, lighting, layout, frame).kind == relight_NothingOrBadRender_ok;
+}
+```
+- **The center** is the point of the surface at the middle of the frame, in the photographs' pixels.
+  **The zoom** is how many frame pixels one of those spans. **The turn** is in degrees, clockwise.
+- **Lamps stay with the screen,** so a lamp on the left still shines from there when the coin turns.
+- **Known pixels are averaged,** so a close view is smooth and a distant one doesn't sparkle. Unknown
+  pixels and the background keep sharp edges. NOTES.md has the exact rules.
+- **`relight_Surface_pixel_under`** gives the surface's pixel under a touch, if there is one.
+
+A view's time goes by the frame and the part of the surface that's in view. These are for a
+1920 × 1080 frame of a 4096 × 4096 surface, measured as above. While it draws, a view takes 4 bytes
+for each of the frame's pixels, and about a megabyte for each core.
+
+| View | Time |
+|-|-|
+| Whole | 30 ms |
+| Whole, turned by 30° | 42 ms |
+| Zoom 4 | 10 ms |
+| Zoom 4, turned by 30° | 10 ms |
 
 ## Limits
 The fit trusts you to follow the advice above. In these cases it can give wrong relief, with no
@@ -103,10 +137,18 @@ Rendering:
 - Rendering changes no byte outside the frame's pixels, and none at all if it's refused. It can't
   reach the photographs, since a fit only reads them and the surface doesn't keep them.
 
-Both:
+Views:
+- A frame pixel has the unknown color if the pixel reported under it is unknown, and the background
+  color if there's none. Any other is worked out without either color, so neither can tint it.
+- A pixel that's reported is on the surface, and none is reported off the frame. That it's the right
+  one is only tested.
+- A view changes no byte outside the frame's pixels, and none at all if it's refused. A pixel's
+  fourth byte, if it has one, is 255.
+
+Every call:
 - A call is refused just when a size, a stride or a threshold is wrong, there are no photographs, a
-  direction is zero or isn't finite, or an amount of light or shine is negative or isn't finite.
-  Which reason it gives is only tested.
+  direction is zero or isn't finite, an amount of light or shine is negative or isn't finite, a zoom
+  isn't above 0, or a center, zoom or turn isn't finite. Which reason it gives is only tested.
 - No call panics.
 
 The proofs rely on C passing true pointers and sizes. Three things abort the process, unless the
@@ -126,6 +168,12 @@ passing a photograph's own memory as the frame.
 - Converting between sRGB levels and light.
 - That the rendering formula matches what a camera would see, apart from cast shadows, which aren't
   drawn. Shiny pictures under several lamps are within a level of a plain model.
-- That several threads can render one surface at once, and get what one core would.
+- A view's arithmetic: where the surface lies in the frame, the whole view, turning the lamps and
+  taking the mean. Views at any turn, from zoom 1/32 to 16, are within a level of a plain model, and
+  extreme ones are tried by example.
+- That a centered, unturned view at zoom 1 gives the same bytes as `relight_Surface_render`.
+- That a view takes no longer for the parts of the surface that it doesn't show.
+- That several threads can render one surface at once, with or without a view, and get what one
+  core would.
 
 test/hosts.sh builds and runs the C callers. Of those, hosts/c/checks.c has the tests from C.
