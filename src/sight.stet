@@ -108,10 +108,6 @@ simd fn look_along(
   claim every x in 0..sights.size { sights[x].suits(rows, placement.pixel_under(left + x, y)) }
 
   for start in 0..sights.size by lanes {
-    invariant every x in 0..min(start, sights.size) {
-      sights[x].suits(rows, placement.pixel_under(left + x, y))
-    }
-
     var xs = [0.0; lanes], ys = [0.0; lanes], columns = [0.0; lanes], lines = [0.0; lanes]
     for k in 0..lanes {
       point = placement.point_under(left + start + k, y)
