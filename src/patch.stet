@@ -1,6 +1,5 @@
 // Shades a small part of the surface once, for all the frame pixels whose squares lie on it.
 
-import arrays
 import cpu/simd
 import ./averaging { Shares, overlap }
 import ./row { Block, Colors, Row, lanes }
@@ -38,10 +37,9 @@ pub fn Patch.new(
   square_side: F64,
 ) -> Patch? {
   reach = 1 + try square_side.ceil().to_int(1, max_side - 1)
-  (first_column, end) =
-    try touched(arrays.map(corners, corner => corner.x), square_side, reach, surface.width)
-  (top, bottom) =
-    try touched(arrays.map(corners, corner => corner.y), square_side, reach, surface.height)
+  [a, b, c, d] = corners
+  (first_column, end) = try touched([a.x, b.x, c.x, d.x], square_side, reach, surface.width)
+  (top, bottom) = try touched([a.y, b.y, c.y, d.y], square_side, reach, surface.height)
   first_block = first_column.floor_div(lanes)
   blocks_across = (end - first_block * lanes).ceil_div(lanes)
   height = bottom - top
