@@ -16,6 +16,8 @@ None.
 8. A centered, unturned view at zoom 1, in a frame of the surface's size, gives the same bytes as
    drawing with no view.
 9. A view changes only the frame's pixels, and nothing at all if it's refused.
+10. With no room picture, or an all-black one, the surface is exactly that of the photographs alone.
+11. The room picture is never changed, and can be freed as soon as the fit is done.
 
 ## Other rules
 Fitting and light:
@@ -51,6 +53,15 @@ Fitting and light:
 - A highlight fades as the 32nd power of a cosine: that of the angle between the pixel's normal and
   the direction halfway from the lamp to the camera.
 - Highlights take the surface's color, as on metal. Each channel is cut off at white.
+
+The room picture:
+- It's subtracted from each photograph as light, pixel by pixel and channel by channel. Where it's
+  the brighter, nothing is left in that channel. Drawing doesn't put the room's light back.
+- A sample is a shadow if what's left, rounded to the nearest levels, has no channel above the shadow
+  threshold. The slope and color are fitted to what's left before it's rounded.
+- A glint goes by the photograph's own levels, since the camera may have cut those off at white.
+- It needs the photographs' width and height, and has its own byte order and padding. One that
+  doesn't fit is refused as `bad_room`, with what's wrong. Any other reason to refuse comes first.
 
 Views:
 - A view's center is the point of the surface at the middle of the frame. It may have fractions, and
