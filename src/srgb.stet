@@ -3,13 +3,18 @@
 // Amounts of linear light, in which 1 is white.
 pub data Color { red: F32, green: F32, blue: F32 }
 
-const light_of_level: [F32; 256] = decoding_table()
+const light_of_level: [F32; 256] = decoding_table(0.0)
+const light_halfway_to_next: [F32; 256] = decoding_table(0.5)
 
 // With this many steps, even the darkest level spans two of them.
 const light_steps = 8191
 const level_of_step: [u8; light_steps + 1] = encoding_table()
 
 pub fn decode(level: u8) -> F32 { light_of_level[level] }
+
+// Whether some light's nearest level is above this one. `encode` can't say, since its steps put it
+// a level off for light that's nearly halfway between two.
+pub fn rounds_above(light: F32, level: u8) -> Bool { light >= light_halfway_to_next[level] }
 
 pub fn encode(light: F32) -> u8 { level_of(step_of(light)) }
 
@@ -23,10 +28,11 @@ pub inline fn step_of(light: F32) -> Step {
 
 pub inline fn level_of(step: Step) -> u8 { level_of_step[step] }
 
-fn decoding_table() -> [F32; 256] {
+// The light of each level, after an offset is added to the level.
+fn decoding_table(offset: F64) -> [F32; 256] {
   var lights = [F32(0); 256]
   for level, edit light in lights {
-    coded = F64(level) / 255.0
+    coded = (F64(level) + offset) / 255.0
     light = F32(if coded <= 0.04045 { coded / 12.92 } else { ((coded + 0.055) / 1.055).pow(2.4) })
   }
 

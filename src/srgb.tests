@@ -11,3 +11,22 @@ test "every level comes back from its light" {
 test "light outside the range comes out black or white" {
   expect encode(-1.0) == 0 and encode(1.5) == 255 and encode(F32.infinity()) == 255
 }
+
+fn exact_light(level: Int) -> F64 {
+  if level <= 10 { F64(level) / 3294.6 } else { ((F64(level) + 14.025) / 269.025).pow(2.4) }
+}
+
+fn exact_level(light: F64) -> F64 {
+  if light <= 0.0031308 { 3294.6 * light } else { 269.025 * light.pow(1.0 / 2.4) - 14.025 }
+}
+
+test "the difference between any two levels' light is rounded to its nearest level" {
+  for high in 0..256 {
+    for low in 0..=high {
+      light = decode(u8(high)) - decode(u8(low))
+      nearest = exact_level(exact_light(high) - exact_light(low)).round().to_int_clamped()
+      expect not rounds_above(light, u8(nearest))
+      expect nearest == 0 or rounds_above(light, u8(nearest - 1))
+    }
+  }
+}
