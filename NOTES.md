@@ -58,7 +58,8 @@ The room picture:
 - It's subtracted from each photograph as light, pixel by pixel and channel by channel. Where it's
   the brighter, nothing is left in that channel. Drawing doesn't put the room's light back.
 - A sample is a shadow if what's left, rounded to the nearest levels, has no channel above the shadow
-  threshold. The slope and color are fitted to what's left before it's rounded.
+  threshold. The slope and color are fitted to what's left before it's rounded, and the tolerance is
+  in levels of what's left, as it would be in a dark room.
 - A glint goes by the photograph's own levels, since the camera may have cut those off at white.
 - It needs the photographs' width and height, and has its own byte order and padding. One that
   doesn't fit is refused as `bad_room`, with what's wrong. Any other reason to refuse comes first.

@@ -15,7 +15,8 @@ import ./src/shading { BadLighting, Levels, Lighting, Shader }
 import ./src/sight
 import ./src/srgb { Color }
 import ./src/stack {
-  BadStack, Photo, Sample, Stack, Thresholds, has_usable, is_valid_stack, usable_samples,
+  BadStack, Photo, RoomPicture, Sample, Stack, Thresholds, has_usable, is_valid_stack,
+  usable_samples,
 }
 import ./src/view { BadView, Extent, Placement, Position, View }
 import ./src/view_painting { FlatColors }
@@ -43,29 +44,50 @@ export fn default_thresholds() -> Thresholds { Thresholds {} }
 
 // Fits each pixel's slope and color. The photographs are only read, and only during this call.
 export fn Surface.fit(photos: [Photo], thresholds: Thresholds) -> Surface fails BadStack {
-  claim succeeds == is_valid_stack(photos, thresholds)
-  claim if succeeds {
-    result.width() == photos[0].layout.width and result.height() == photos[0].layout.height
-  }
+  claim succeeds == is_valid_stack(photos, none, thresholds)
+  claim if succeeds { result.is_fit_of(photos, none, thresholds) }
 
-  claim if succeeds {
-    every y in 0..result.height() {
-      every x in 0..result.width() {
-        has_three_lights(photos, thresholds, x, y) or result.pixel(x, y) is :unknown
+  fit_stack(Stack.new(photos, none, thresholds))
+}
+
+// Takes the room's light out of each photograph, and fits the surface as in a dark room. Like the
+// photographs, the room picture is only read, and only during this call.
+export fn Surface.fit_with_room(
+  photos: [Photo],
+  room: RoomPicture,
+  thresholds: Thresholds,
+) -> Surface fails BadStack {
+  claim succeeds == is_valid_stack(photos, room, thresholds)
+  claim if succeeds { result.is_fit_of(photos, room, thresholds) }
+
+  fit_stack(Stack.new(photos, room, thresholds))
+}
+
+// Whether the surface has the photographs' size, and each pixel is unknown unless it has three
+// lights. A pixel depends on its own usable samples, on all of them, and on nothing else.
+spec fn Surface.is_fit_of(
+  self,
+  photos: [Photo],
+  room: RoomPicture?,
+  thresholds: Thresholds,
+) -> Bool {
+  photos.size > 0
+    and @width() == photos[0].layout.width
+    and @height() == photos[0].layout.height
+    and every y in 0..@height() {
+      every x in 0..@width() {
+        (has_three_lights(photos, room, thresholds, x, y) or @pixel(x, y) is :unknown)
+          and identical(
+            @rows[y].facet(x),
+            fitting.fitted(usable_samples(photos, room, thresholds, x, y)),
+          )
       }
     }
-  }
+}
 
-  // A pixel depends on its own usable samples, on all of them, and on nothing else.
-  claim if succeeds {
-    every y in 0..result.height() {
-      every x in 0..result.width() {
-        identical(result.rows[y].facet(x), fitting.fitted(usable_samples(photos, thresholds, x, y)))
-      }
-    }
-  }
+fn fit_stack(stack: Stack) -> Surface {
+  claim result.is_fit_of(stack.photos, stack.room, stack.thresholds)
 
-  stack = Stack.new(photos, thresholds)
   rows = parallel.filled_by(stack.height, y => fit_row(stack, y))
   var unknown_count: Size = 0
   for y, row in rows {
@@ -79,14 +101,20 @@ export fn Surface.fit(photos: [Photo], thresholds: Thresholds) -> Surface fails 
 }
 
 // Whether a pixel has usable samples from three independent directions.
-spec fn has_three_lights(photos: [Photo], thresholds: Thresholds, x: Int, y: Int) -> Bool {
+spec fn has_three_lights(
+  photos: [Photo],
+  room: RoomPicture?,
+  thresholds: Thresholds,
+  x: Int,
+  y: Int,
+) -> Bool {
   any a: GridDirection {
     any b: GridDirection {
       any c: GridDirection {
         are_independent(a, b, c)
-          and has_usable(photos, thresholds, x, y, a)
-          and has_usable(photos, thresholds, x, y, b)
-          and has_usable(photos, thresholds, x, y, c)
+          and has_usable(photos, room, thresholds, x, y, a)
+          and has_usable(photos, room, thresholds, x, y, b)
+          and has_usable(photos, room, thresholds, x, y, c)
       }
     }
   }
@@ -96,23 +124,28 @@ fn fit_row(stack: Stack, y: Size) -> Row {
   require y < stack.height
   claim result.width() == stack.width
   claim every x in 0..stack.width {
-    if result.is_known[x] { has_three_lights(stack.photos, stack.thresholds, x, y) }
+    if result.is_known[x] {
+      has_three_lights(stack.photos, stack.room, stack.thresholds, x, y)
+    }
   }
 
   claim every x in 0..stack.width {
-    identical(result.facet(x), fitting.fitted(usable_samples(stack.photos, stack.thresholds, x, y)))
+    identical(
+      result.facet(x),
+      fitting.fitted(usable_samples(stack.photos, stack.room, stack.thresholds, x, y)),
+    )
   }
 
   var facets = List<fitting.Facet?>(), samples = List<Sample>()
   for x in 0..stack.width {
     invariant every done in 0..x {
-      facets[done] is none or has_three_lights(stack.photos, stack.thresholds, done, y)
+      facets[done] is none or has_three_lights(stack.photos, stack.room, stack.thresholds, done, y)
     }
 
     invariant every done in 0..x {
       identical(
         facets[done],
-        fitting.fitted(usable_samples(stack.photos, stack.thresholds, done, y)),
+        fitting.fitted(usable_samples(stack.photos, stack.room, stack.thresholds, done, y)),
       )
     }
 

@@ -220,6 +220,106 @@ test "a position beyond the edge is outside" {
   expect surface.pixel(x, y) == :outside
 }
 
+const case_lamps = [
+  Direction { x: 1.0, y: 0.0, z: 1.0 },
+  Direction { x: -1.0, y: 0.0, z: 1.0 },
+  Direction { x: 0.0, y: 1.0, z: 1.0 },
+  Direction { x: 0.0, y: -1.0, z: 1.0 },
+]
+
+const one_pixel = Layout { width: 1, height: 1, stride: 3, format: :rgb }
+
+// Gray pixels, which have these levels.
+fn gray(levels: [u8]) -> List<u8> { levels.flat_map(level => [level; 3]) }
+
+// Makes a photograph of each column of rgb pixels, under the next of `case_lamps`.
+fn column_photos(columns: [List<u8>]) -> List<Photo> {
+  var photos = List<Photo>()
+  for i in 0..columns.size {
+    layout = Layout { ..one_pixel, height: columns[i].size / 3 }
+    photos.push(Photo { pixels: columns[i], layout, light: case_lamps[i] })
+  }
+
+  photos
+}
+
+fn fit_in_room(columns: [List<u8>], pixels: [u8], layout: Layout = one_pixel) -> Surface {
+  Surface.fit_with_room(column_photos(columns), RoomPicture { pixels, layout }, Thresholds {})
+}
+
+// Whether a pixel has this slope to the right, none downward, and this much of each channel.
+fn is_gray_slope(pixel: Pixel, slope_x: F32, color: F32) -> Bool {
+  pixel is :known(relief)
+    and relief.slope_x.is_near(slope_x, 0.02)
+    and relief.slope_y.is_near(0.0, 0.02)
+    and studio.is_near(relief.color, scaled(white, color), 0.01)
+}
+
+const room_lit_slope: List<List<u8>> = [gray([139]), gray([199]), gray([173])]
+
+test "the room's light flattens and brightens a slope, unless it's taken out" {
+  expect is_gray_slope(fit_in_room(room_lit_slope, gray([89])).pixel(0, 0), 0.5, 0.5)
+
+  surface = Surface.fit(column_photos(room_lit_slope), Thresholds {})
+  expect is_gray_slope(surface.pixel(0, 0), 0.38, 0.63)
+}
+
+test "the room's light is taken from each channel, in the room picture's own byte order" {
+  photographed: List<u8> = [194, 179, 160]
+  (format, size) = each((Format.rgb, 3), (Format.bgra, 4))
+  room: List<u8> = if format is :rgb { [120, 89, 0] } else { [0, 89, 120, 255] }
+  layout = Layout { ..one_pixel, stride: size, format }
+  expect is_gray_slope(
+    fit_in_room(List.filled(3, photographed), room, layout).pixel(0, 0),
+    0.0,
+    0.5,
+  )
+}
+
+test "the room's light is taken from each pixel, past the room picture's own padding" {
+  room = gray([89]) + [u8(255); 5] + gray([40])
+  columns = [gray([139, 117]), gray([199, 187]), gray([173, 157])]
+  surface = fit_in_room(columns, room, Layout { ..one_pixel, height: 2, stride: 8 })
+  expect is_gray_slope(surface.pixel(0, each(0, 1)), 0.5, 0.5)
+  expect room == [89, 89, 89, 255, 255, 255, 255, 255, 40, 40, 40]
+}
+
+test "a sample that only the room lit is a shadow, and one that's cut off at white is still a glint" {
+  fourth = gray([each(u8(87), u8(250), u8(255))])
+  expect is_gray_slope(fit_in_room(room_lit_slope + [fourth], gray([89])).pixel(0, 0), 0.5, 0.5)
+}
+
+test "what's left of a sample has to be above the shadow threshold" {
+  faint = fit_in_room(List.filled(3, gray([91])), gray([89]))
+  expect faint.pixel(0, 0) == :unknown and faint.unknown_count() == 1
+
+  dim = fit_in_room(List.filled(3, gray([95])), gray([89]))
+  expect is_gray_slope(dim.pixel(0, 0), 0.0, 0.02) and dim.unknown_count() == 0
+}
+
+test "nothing is left in a channel where the room picture is the brighter" {
+  photographed: List<u8> = [179, 60, 179]
+  expect fit_in_room(List.filled(3, photographed), [89, 200, 89]).pixel(0, 0) is :known(relief)
+    and relief.color.green == 0.0
+    and studio.is_near(relief.color, Color { red: 0.5, green: 0.0, blue: 0.5 }, 0.01)
+}
+
+test "a room picture that doesn't fit is refused, and the reason names it" {
+  (photos, pair) = (room_lit_slope, gray([89, 89]))
+  (wide, tall) = (Layout { ..one_pixel, width: 2, stride: 6 }, Layout { ..one_pixel, height: 2 })
+  (empty, cramped) = (Layout { ..one_pixel, width: 0 }, Layout { ..one_pixel, format: :rgba })
+  expect fit_in_room(photos, pair, each(wide, tall)) fails :bad_room(:different_size)
+  expect fit_in_room(photos, [89, 89]) fails :bad_room(:buffer_too_small)
+  expect fit_in_room(photos, pair, empty) fails :bad_room(:no_pixels)
+  expect fit_in_room(photos, pair, cramped) fails :bad_room(:stride_too_small)
+}
+
+test "a room picture isn't one of the photographs, and isn't blamed for them" {
+  expect fit_in_room([], gray([89])) fails :no_photos
+  expect fit_in_room(room_lit_slope[..2], gray([89])).unknown_count() == 1
+  expect fit_in_room([gray([]), gray([139])], gray([89])) fails :bad_photo(_)
+}
+
 const white = Color { red: 1.0, green: 1.0, blue: 1.0 }
 const marker = Levels { red: 1, green: 2, blue: 3 }
 const untouched = u8(0xA5)

@@ -10,27 +10,67 @@ import ./srgb { Color }
 // same camera position, exposure and lamp brightness.
 pub data Photo { pixels: [u8], layout: Layout, light: Direction }
 
+// An 8-bit sRGB picture that was taken with all of the lamps off, from the photographs' camera
+// position and with their exposure. It needs their width and height, but not their format or
+// stride.
+pub data RoomPicture { pixels: [u8], layout: Layout }
+
 // Says which samples to discard, in a photograph's levels from 0 to 255.
 pub data Thresholds {
-  // A sample is a shadow if none of its channels is above this.
+  // A sample is a shadow if none of its channels is above this, once the room's light is taken out.
   shadow: u8 = 20,
-  // A sample is a glint if one of its channels reaches this. It has to be above `shadow`.
+  // A sample is a glint if one of its channels reaches this, with the room's light still in it. It
+  // has to be above `shadow`.
   glint: u8 = 250,
   // A sample is a soft shadow or a faint glint if it's more than about this far from what the
   // pixel's fitted slope predicts. It has to be at least 1, and well above the camera's noise.
   tolerance: u8 = 6,
 }
 
+// The light at one of a picture's pixels, if the picture has that pixel.
+spec fn light_at(pixels: [u8], layout: Layout, x: Int, y: Int) -> Color? {
+  at = layout.offset_of(x, y)
+  if at < 0 or at + 3 > pixels.size { return none }
+  (first, green, last) =
+    (srgb.decode(pixels[at]), srgb.decode(pixels[at + 1]), srgb.decode(pixels[at + 2]))
+  (red, blue) = if layout.format is :rgb | :rgba { (first, last) } else { (last, first) }
+  Color { red, green, blue }
+}
+
+// The light at a photograph's pixel that didn't come from the room.
+spec fn Photo.light_left(self, room: RoomPicture?, x: Int, y: Int) -> Color? {
+  seen = try light_at(@pixels, @layout, x, y)
+  picture = room else return seen
+  stray = try light_at(picture.pixels, picture.layout, x, y)
+  Color {
+    red: if stray.red > seen.red { 0.0 } else { seen.red - stray.red },
+    green: if stray.green > seen.green { 0.0 } else { seen.green - stray.green },
+    blue: if stray.blue > seen.blue { 0.0 } else { seen.blue - stray.blue },
+  }
+}
+
 // Whether a photograph's pixel is neither dark enough to be a shadow nor bright enough to be a
 // glint.
-pub spec fn Photo.is_usable(self, thresholds: Thresholds, x: Int, y: Int) -> Bool {
+pub spec fn Photo.is_usable(
+  self,
+  room: RoomPicture?,
+  thresholds: Thresholds,
+  x: Int,
+  y: Int,
+) -> Bool {
   at = @layout.offset_of(x, y)
   if at < 0 or at + 3 > @pixels.size { return false }
   (a, b, c) = (@pixels[at], @pixels[at + 1], @pixels[at + 2])
-  (a > thresholds.shadow or b > thresholds.shadow or c > thresholds.shadow)
-    and a < thresholds.glint
-    and b < thresholds.glint
-    and c < thresholds.glint
+  is_lit = if room is none {
+    a > thresholds.shadow or b > thresholds.shadow or c > thresholds.shadow
+  } else {
+    @light_left(room, x, y) is some(left)
+      and (srgb.rounds_above(left.red, thresholds.shadow)
+        or srgb.rounds_above(left.green, thresholds.shadow)
+        or srgb.rounds_above(left.blue, thresholds.shadow))
+  }
+
+  is_lit and a < thresholds.glint and b < thresholds.glint and c < thresholds.glint
 }
 
 pub spec fn Photo.is_lit_from(self, light: GridDirection) -> Bool {
@@ -40,37 +80,51 @@ pub spec fn Photo.is_lit_from(self, light: GridDirection) -> Bool {
 // Whether some photograph that's lit from this direction has a usable sample for a pixel.
 pub spec fn has_usable(
   photos: [Photo],
+  room: RoomPicture?,
   thresholds: Thresholds,
   x: Int,
   y: Int,
   light: GridDirection,
 ) -> Bool {
   any i in 0..photos.size {
-    photos[i].is_lit_from(light) and photos[i].is_usable(thresholds, x, y)
+    photos[i].is_lit_from(light) and photos[i].is_usable(room, thresholds, x, y)
   }
 }
 
 // What a photograph shows at a pixel, if that's usable.
-pub spec fn Photo.sample_at(self, thresholds: Thresholds, x: Int, y: Int) -> Sample? {
-  if not @is_usable(thresholds, x, y) { return none }
+pub spec fn Photo.sample_at(
+  self,
+  room: RoomPicture?,
+  thresholds: Thresholds,
+  x: Int,
+  y: Int,
+) -> Sample? {
+  if not @is_usable(room, thresholds, x, y) { return none }
   unit = try @light.unit()
-  at = @layout.offset_of(x, y)
-  (first, green, last) =
-    (srgb.decode(@pixels[at]), srgb.decode(@pixels[at + 1]), srgb.decode(@pixels[at + 2]))
-  (red, blue) = if @layout.format is :rgb | :rgba { (first, last) } else { (last, first) }
-  color = Color { red, green, blue }
+  color = try @light_left(room, x, y)
   Sample { light: unit.on_grid(), color, equation: equation_for(unit, color, thresholds.tolerance) }
 }
 
 // All of a pixel's usable samples, in the order of the photographs.
-pub spec fn usable_samples(photos: [Photo], thresholds: Thresholds, x: Int, y: Int) -> [Sample] {
-  photos.filter_map(photo => photo.sample_at(thresholds, x, y))
+pub spec fn usable_samples(
+  photos: [Photo],
+  room: RoomPicture?,
+  thresholds: Thresholds,
+  x: Int,
+  y: Int,
+) -> [Sample] {
+  photos.filter_map(photo => photo.sample_at(room, thresholds, x, y))
 }
 
-pub spec fn is_valid_stack(photos: [Photo], thresholds: Thresholds) -> Bool {
+pub spec fn is_valid_stack(photos: [Photo], room: RoomPicture?, thresholds: Thresholds) -> Bool {
   photos.size > 0
     and thresholds.shadow < thresholds.glint
     and thresholds.tolerance > 0
+    and if room is some(picture) {
+      picture.layout.fits(photos[0].layout.width, photos[0].layout.height, picture.pixels.size)
+    } else {
+      true
+    }
     and every photo in photos {
       photo.layout.fits(photos[0].layout.width, photos[0].layout.height, photo.pixels.size)
         and photo.light.unit() is not none
@@ -85,8 +139,10 @@ pub type BadStack =
   | bad_photo(BadPhoto)
   // The photograph at this index has a light direction that's zero or isn't finite.
   | bad_light(Size)
+  // The room picture has this problem.
+  | bad_room(BadLayout)
 
-// What one photograph shows at one pixel.
+// What one photograph's lamp shows at one pixel.
 pub data Sample { light: GridDirection, color: Color, equation: Equation }
 
 // A matte surface's brightness is `light · normal`, if the normal's length is the surface's own
@@ -99,6 +155,7 @@ data Light { unit: Direction, on_grid: GridDirection }
 pub type Stack {
   pub readonly photos: [Photo],
   lights: List<Light>,
+  pub readonly room: RoomPicture?,
   pub readonly thresholds: Thresholds,
   pub readonly width: Size,
   pub readonly height: Size,
@@ -114,15 +171,19 @@ pub type Stack {
   claim every i in 0..@photos.size {
     @photos[i].layout.fits(@width, @height, @photos[i].pixels.size)
   }
+  claim if @room is some(picture) { picture.layout.fits(@width, @height, picture.pixels.size) }
   claim every i in 0..@photos.size { @photos[i].is_lit_from(@lights[i].on_grid) }
   claim every i in 0..@photos.size {
     @photos[i].light.unit() is some(unit) and identical(unit, @lights[i].unit)
   }
 
-pub fn Stack.new(photos: [Photo], thresholds: Thresholds) -> Stack fails BadStack {
-  claim succeeds == is_valid_stack(photos, thresholds)
+pub fn Stack.new(photos: [Photo], room: RoomPicture?, thresholds: Thresholds) -> Stack
+    fails BadStack {
+  claim succeeds == is_valid_stack(photos, room, thresholds)
   claim if succeeds {
-    identical(result.photos, photos) and result.thresholds == thresholds
+    identical(result.photos, photos)
+      and identical(result.room, room)
+      and result.thresholds == thresholds
   }
 
   claim if succeeds {
@@ -143,8 +204,13 @@ pub fn Stack.new(photos: [Photo], thresholds: Thresholds) -> Stack fails BadStac
     lights.push(Light { unit, on_grid: unit.on_grid() })
   }
 
+  if room is some(picture)
+      and picture.layout.problem(width, height, picture.pixels.size) is some(problem) {
+    fail :bad_room(problem)
+  }
+
   plane = Plane.among(lights.map(light => light.on_grid))
-  Stack { photos, lights, thresholds, width, height, plane, has_repeats: has_repeats(lights) }
+  Stack { photos, lights, room, thresholds, width, height, plane, has_repeats: has_repeats(lights) }
 }
 
 fn has_repeats(lights: [Light]) -> Bool {
@@ -155,33 +221,59 @@ fn has_repeats(lights: [Light]) -> Bool {
   false
 }
 
-// Replaces `samples` with those of one pixel, apart from any that are dark or bright enough to be a
-// shadow or a glint.
+// Replaces `samples` with those of one pixel, less the room's light, apart from any that are dark
+// or bright enough to be a shadow or a glint.
 pub fn Stack.read_samples(self, x: Size, y: Size, edit samples: List<Sample>) {
   require x < @width and y < @height
-  claim every sample in samples { has_usable(@photos, @thresholds, x, y, sample.light) }
-  claim identical(samples, usable_samples(@photos, @thresholds, x, y))
+  claim every sample in samples { has_usable(@photos, @room, @thresholds, x, y, sample.light) }
+  claim identical(samples, usable_samples(@photos, @room, @thresholds, x, y))
   claim @has_repeats or has_each_lamp_once(samples)
 
+  room_levels = if @room is some(room) {
+    levels_at(room.pixels, room.layout, x, y)
+  } else {
+    (0, 0, 0)
+  }
+
+  (room_red, room_green, room_blue) = room_levels
   samples.clear()
   for index, photo in @photos {
-    invariant identical(samples, usable_samples(@photos[..index], @thresholds, x, y))
+    invariant identical(samples, usable_samples(@photos[..index], @room, @thresholds, x, y))
     invariant every sample in samples {
       any i in 0..index { sample.light == @lights[i].on_grid }
     }
 
-    layout = photo.layout
-    at = y * layout.stride + x * layout.format.pixel_size()
-    red = photo.pixels[at + layout.format.red_offset()]
-    green = photo.pixels[at + 1]
-    blue = photo.pixels[at + 2 - layout.format.red_offset()]
-    if @thresholds.shadow < max(red, max(green, blue)) < @thresholds.glint {
-      color = Color { red: srgb.decode(red), green: srgb.decode(green), blue: srgb.decode(blue) }
+    (red, green, blue) = levels_at(photo.pixels, photo.layout, x, y)
+    color = Color {
+      red: light_above(red, room_red),
+      green: light_above(green, room_green),
+      blue: light_above(blue, room_blue),
+    }
+
+    // A glint goes by the photograph's own levels. One that the camera cut off at white would pass
+    // for a good sample once the room's light was taken out.
+    if srgb.rounds_above(max(color.red, max(color.green, color.blue)), @thresholds.shadow)
+        and max(red, max(green, blue)) < @thresholds.glint {
       light = @lights[index]
       equation = equation_for(light.unit, color, @thresholds.tolerance)
       samples.push(Sample { light: light.on_grid, color, equation })
     }
   }
+}
+
+// A pixel's red, green and blue.
+inline fn levels_at(pixels: [u8], layout: Layout, x: Size, y: Size) -> (u8, u8, u8) {
+  proved require layout.fits(layout.width, layout.height, pixels.size)
+  proved require x < layout.width and y < layout.height
+
+  at = y * layout.stride + x * layout.format.pixel_size()
+  red_offset = layout.format.red_offset()
+  (pixels[at + red_offset], pixels[at + 1], pixels[at + 2 - red_offset])
+}
+
+// How much more light a level has than the room's, or 0 if the room's is the brighter.
+inline fn light_above(level: u8, room_level: u8) -> F32 {
+  max(srgb.decode(level) - srgb.decode(room_level), 0.0)
 }
 
 pub fn equation_for(light: Direction, color: Color, tolerance: u8) -> Equation {

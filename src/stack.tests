@@ -5,7 +5,7 @@ const one_pixel = Layout { width: 1, height: 1, stride: 3, format: :rgb }
 
 fn samples_at(photos: [Photo], x: Size, y: Size) -> List<Sample> {
   var samples = List<Sample>()
-  Stack.new(photos, Thresholds {}).read_samples(x, y, edit samples)
+  Stack.new(photos, none, Thresholds {}).read_samples(x, y, edit samples)
   samples
 }
 
@@ -69,19 +69,19 @@ test "a stack that can't be read is refused, and the failure names the photograp
   wide = Photo { ..good, layout: Layout { ..one_pixel, width: 2, stride: 6 } }
   unlit = Photo { ..good, light: Direction { x: 0.0, y: 0.0, z: 0.0 } }
   usual = Thresholds {}
-  expect Stack.new([], usual) fails :no_photos
-  expect Stack.new([short], usual) fails :bad_photo(BadPhoto {
+  expect Stack.new([], none, usual) fails :no_photos
+  expect Stack.new([short], none, usual) fails :bad_photo(BadPhoto {
     index: 0,
     problem: :buffer_too_small,
   })
 
-  expect Stack.new([good, wide], usual) fails :bad_photo(BadPhoto {
+  expect Stack.new([good, wide], none, usual) fails :bad_photo(BadPhoto {
     index: 1,
     problem: :different_size,
   })
 
-  expect Stack.new([good, good, unlit], usual) fails :bad_light(2)
-  expect Stack.new(List.filled(300, good) + [unlit], usual) fails :bad_light(300)
-  expect Stack.new([good], Thresholds { shadow: 9, glint: 9 }) fails :bad_thresholds
-  expect Stack.new([good], Thresholds { tolerance: 0 }) fails :bad_thresholds
+  expect Stack.new([good, good, unlit], none, usual) fails :bad_light(2)
+  expect Stack.new(List.filled(300, good) + [unlit], none, usual) fails :bad_light(300)
+  expect Stack.new([good], none, Thresholds { shadow: 9, glint: 9 }) fails :bad_thresholds
+  expect Stack.new([good], none, Thresholds { tolerance: 0 }) fails :bad_thresholds
 }
