@@ -1,3 +1,5 @@
+import ./studio { exact_level, exact_light }
+
 test "known levels have their standard light" {
   expect decode(0) == 0.0 and decode(255) == 1.0
   expect decode(10).is_near(0.003035, 1e-6)
@@ -10,14 +12,6 @@ test "every level comes back from its light" {
 
 test "light outside the range comes out black or white" {
   expect encode(-1.0) == 0 and encode(1.5) == 255 and encode(F32.infinity()) == 255
-}
-
-fn exact_light(level: Int) -> F64 {
-  if level <= 10 { F64(level) / 3294.6 } else { ((F64(level) + 14.025) / 269.025).pow(2.4) }
-}
-
-fn exact_level(light: F64) -> F64 {
-  if light <= 0.0031308 { 3294.6 * light } else { 269.025 * light.pow(1.0 / 2.4) - 14.025 }
 }
 
 test "the difference between any two levels' light is rounded to its nearest level" {

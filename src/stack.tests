@@ -1,4 +1,6 @@
+import random
 import ./picture { Format }
+import ./studio { exact_level, exact_light }
 
 const overhead = Direction { x: 0.0, y: 0.0, z: 2.0 }
 const one_pixel = Layout { width: 1, height: 1, stride: 3, format: :rgb }
@@ -84,4 +86,49 @@ test "a stack that can't be read is refused, and the failure names the photograp
   expect Stack.new(List.filled(300, good) + [unlit], none, usual) fails :bad_light(300)
   expect Stack.new([good], none, Thresholds { shadow: 9, glint: 9 }) fails :bad_thresholds
   expect Stack.new([good], none, Thresholds { tolerance: 0 }) fails :bad_thresholds
+}
+
+test "samples are what a plain model leaves, whatever each picture's format and padding" {
+  var rng = random.new(each(0..200))
+  (width, height) = (rng.between(1, 6), rng.between(1, 6))
+  thresholds = Thresholds { shadow: u8(rng.below(128)), glint: u8(rng.between(200, 255)) }
+  (photo, room) = (noise(edit rng, width, height), noise(edit rng, width, height))
+  photos = [Photo { pixels: photo.pixels, layout: photo.layout, light: overhead }]
+  stack = Stack.new(photos, RoomPicture { pixels: room.pixels, layout: room.layout }, thresholds)
+
+  var samples = List<Sample>()
+  for at in 0..width * height {
+    (x, y) = (at % width, at / width)
+    (seen, stray) = (photo.levels(x, y), room.levels(x, y))
+    left = List.filled_by(3, k => max(exact_light(seen[k]) - exact_light(stray[k]), 0.0))
+    is_shadow = left.all(light => exact_level(light).round() <= F64(thresholds.shadow))
+    stack.read_samples(x, y, edit samples)
+    if is_shadow or seen.any(level => level >= thresholds.glint) {
+      expect samples.is_empty()
+      continue
+    }
+
+    color = Color { red: F32(left[0]), green: F32(left[1]), blue: F32(left[2]) }
+    expect samples.size == 1 and studio.is_near(samples[0].color, color, 1e-6)
+    expect samples[0].equation
+      == equation_for(Direction { ..overhead, z: 1.0 }, samples[0].color, 6)
+  }
+}
+
+data Noise { pixels: List<u8>, layout: Layout }
+
+// A picture of random bytes, in a random format and with random padding.
+fn noise(edit rng: random.Rng, width: Size, height: Size) -> Noise {
+  format = Format.all[rng.below(4)]
+  stride = width * format.name.size + rng.below(6)
+  pixels = List.filled_by(stride * height, _ => u8(rng.below(256)))
+  Noise { pixels, layout: Layout { width, height, stride, format } }
+}
+
+fn Noise.levels(self, x: Int, y: Int) -> List<Int> {
+  channels = @layout.format.name
+  "rgb".bytes.map(channel => {
+    offset = channels.find(channel) else panic("a format is named for its bytes")
+    Int(@pixels[y * @layout.stride + x * channels.size + offset])
+  })
 }

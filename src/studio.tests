@@ -50,3 +50,12 @@ pub fn is_near(a: Color, b: Color, tolerance: F32) -> Bool {
     and a.green.is_near(b.green, tolerance)
     and a.blue.is_near(b.blue, tolerance)
 }
+
+// The sRGB curve, each way, with no tables and no rounding.
+pub fn exact_light(level: Int) -> F64 {
+  if level <= 10 { F64(level) / 3294.6 } else { ((F64(level) + 14.025) / 269.025).pow(2.4) }
+}
+
+pub fn exact_level(light: F64) -> F64 {
+  if light <= 0.0031308 { 3294.6 * light } else { 269.025 * light.pow(1.0 / 2.4) - 14.025 }
+}
