@@ -28,6 +28,17 @@ static relight_Surface fit(const relight_Photo *photos, int count) {
   return fitted.ok;
 }
 
+static relight_SurfaceOrBadStack try_fit_with_room(const relight_Photo *photos, int count, relight_RoomPicture room) {
+  relight_Thresholds thresholds = relight_default_thresholds();
+  return relight_Surface_fit_with_room((relight_PhotoSlice){photos, count}, &room, &thresholds);
+}
+
+static relight_Surface fit_with_room(const relight_Photo *photos, int count, relight_RoomPicture room) {
+  relight_SurfaceOrBadStack fitted = try_fit_with_room(photos, count, room);
+  CHECK(fitted.kind == relight_SurfaceOrBadStack_ok);
+  return fitted.ok;
+}
+
 static void render(const relight_Surface *surface, float lamp_x, uint8_t *frame) {
   relight_Lamp lamp = {.direction = {lamp_x, 0.3f, 0.5f}, .color = {1, 1, 1}};
   relight_Lighting lighting = {.lamps = {&lamp, 1}, .shine = 2, .unknown_color = {1, 2, 3}};
@@ -56,8 +67,10 @@ typedef struct {
 
 static void check_recovery(const Coin *coin, int count, Limits limits) {
   relight_Photo *photos = coin_photograph(coin, count);
-  relight_Surface surface = fit(photos, count);
+  relight_RoomPicture room = coin_photograph_room(coin);
+  relight_Surface surface = coin->room_light > 0 ? fit_with_room(photos, count, room) : fit(photos, count);
   photos_free(photos, count);
+  free((void *)room.pixels.data);
 
   double cloth = 0, known = 0, unknown = 0, wrong = 0, degrees = 0, color_error = 0;
   for (int at = 0; at < SIZE * SIZE; at++) {
@@ -76,8 +89,8 @@ static void check_recovery(const Coin *coin, int count, Limits limits) {
   }
 
   double metal = known + unknown;
-  printf("%d photographs: mean error %.2f degrees, %.2f%% unknown, %.3f%% wrong, color error %.4f\n", count,
-         degrees / known, 100 * unknown / metal, 100 * wrong / metal, color_error / known / 3);
+  printf("%d photographs, room light %.2f: mean error %.2f degrees, %.2f%% unknown, %.3f%% wrong, color error %.4f\n",
+         count, coin->room_light, degrees / known, 100 * unknown / metal, 100 * wrong / metal, color_error / known / 3);
   CHECK(relight_Surface_unknown_count(&surface) == cloth + unknown);
   CHECK(degrees / known <= limits.degrees && unknown / metal <= limits.unknown && wrong / metal <= limits.wrong);
   CHECK(color_error / known / 3 <= limits.color);
@@ -117,6 +130,30 @@ static void check_only_pixels_are_written(const relight_Photo *photos, int count
   }
   relight_drop_Surface(&surface);
   free(locked);
+}
+
+// An all-black room picture changes nothing. This one can't be written during the fit, or read after.
+static void check_black_room(const relight_Photo *photos, int count) {
+  static const uint8_t black[FRAME_SIZE];
+  uint8_t *pixels = fenced_copy(black, FRAME_SIZE, PROT_READ);
+  relight_Surface with = fit_with_room(photos, count, (relight_RoomPicture){.pixels = {pixels, FRAME_SIZE}, .layout = FRAME});
+  size_t lead = (uintptr_t)pixels % sysconf(_SC_PAGESIZE);
+  CHECK(mprotect(pixels - lead, lead + FRAME_SIZE, PROT_NONE) == 0);
+
+  relight_Surface without = fit(photos, count);
+  CHECK(relight_Surface_unknown_count(&with) == relight_Surface_unknown_count(&without));
+  for (int at = 0; at < SIZE * SIZE; at++) {
+    relight_Pixel a = relight_Surface_pixel(&with, at % SIZE, at / SIZE), b = relight_Surface_pixel(&without, at % SIZE, at / SIZE);
+    CHECK(a.kind == b.kind);
+    if (a.kind == relight_Pixel_known) CHECK(memcmp(&a.known, &b.known, sizeof a.known) == 0);
+  }
+
+  static uint8_t drawn_with[FRAME_SIZE], drawn_without[FRAME_SIZE];
+  render(&with, -1, drawn_with);
+  render(&without, -1, drawn_without);
+  CHECK(memcmp(drawn_with, drawn_without, FRAME_SIZE) == 0);
+  relight_drop_Surface(&with);
+  relight_drop_Surface(&without);
 }
 
 // The frame ends at a page that can't be touched, and has padding between its rows.
@@ -204,6 +241,10 @@ static void check_refusals(const relight_Photo *good) {
   fitted = try_fit(photos, 3);
   CHECK(fitted.kind == relight_SurfaceOrBadStack_failed && fitted.failed.kind == relight_BadStack_bad_light);
   CHECK(fitted.failed.bad_light == 1);
+
+  fitted = try_fit_with_room(good, 3, (relight_RoomPicture){.pixels = {NULL, 0}, .layout = FRAME});
+  CHECK(fitted.kind == relight_SurfaceOrBadStack_failed && fitted.failed.kind == relight_BadStack_bad_room);
+  CHECK(fitted.failed.bad_room == relight_BadLayout_buffer_too_small);
 
   relight_Surface surface = fit(good, 3);
   relight_Lighting dark = {0};
@@ -317,7 +358,13 @@ int main(void) {
   satin.glint_sharpness = 20;
   check_recovery(&satin, 24, (Limits){.degrees = 1.2, .color = 0.04, .unknown = 0.001, .wrong = 0.002});
 
+  Coin on_show = coin;  // It's in a gallery that's a quarter as bright as a lamp.
+  on_show.room_light = 0.25f;
+  check_recovery(&on_show, 12, (Limits){.degrees = 0.6, .color = 0.005, .unknown = 0.0001});
+  check_recovery(&on_show, 24, (Limits){.degrees = 0.4, .color = 0.005});
+
   relight_Photo *photos = coin_photograph(&coin, 12);
+  check_black_room(photos, 12);
   check_only_pixels_are_written(photos, 12);
   check_views(photos, 12);
   check_threads(photos, 12);

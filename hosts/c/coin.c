@@ -104,6 +104,7 @@ static relight_Photo take_photo(const Coin *coin, relight_Direction lamp, uint32
         glint = coin->glint_strength * powf((facing + 1 / length) / sqrtf(2 + 2 * lamp.z), coin->glint_sharpness);
       }
 
+      matte += coin->room_light;
       uint8_t *pixel = pixels + row * stride + 3 * column;
       pixel[0] = expose(relief.color.red * matte + glint, &noise);
       pixel[1] = expose(relief.color.green * matte + glint, &noise);
@@ -123,6 +124,22 @@ relight_Photo *coin_photograph(const Coin *coin, int count) {
     photos[i] = take_photo(coin, lamp, i);
   }
   return photos;
+}
+
+relight_RoomPicture coin_photograph_room(const Coin *coin) {
+  size_t area = (size_t)coin->size * coin->size;
+  uint8_t *pixels = allocate(area, 4);
+  uint32_t noise = UINT32_MAX;
+  for (size_t at = 0; at < area; at++) {
+    relight_Color color = coin->relief[at].color;
+    pixels[4 * at] = expose(color.blue * coin->room_light, &noise);
+    pixels[4 * at + 1] = expose(color.green * coin->room_light, &noise);
+    pixels[4 * at + 2] = expose(color.red * coin->room_light, &noise);
+    pixels[4 * at + 3] = 255;
+  }
+
+  relight_Layout layout = {.width = coin->size, .height = coin->size, .stride = 4 * coin->size, .format = relight_Format_bgra};
+  return (relight_RoomPicture){.pixels = {pixels, 4 * area}, .layout = layout};
 }
 
 void photos_free(relight_Photo *photos, int count) {

@@ -10,6 +10,7 @@ typedef struct {
   relight_Relief *relief;  // The truth that a fit should find.
   bool *is_metal;
   float glint_strength, glint_sharpness;
+  float room_light;  // How bright the room is, as a share of a lamp. It's dark at first.
 } Coin;
 
 Coin coin_strike(int size);
@@ -18,6 +19,9 @@ void coin_free(Coin *coin);
 // Photographs the coin under a dome of lamps, with cast shadows, glints, stray light and noise.
 relight_Photo *coin_photograph(const Coin *coin, int count);
 void photos_free(relight_Photo *photos, int count);
+
+// Takes a picture of the coin with all of the lamps off. The caller frees its pixels.
+relight_RoomPicture coin_photograph_room(const Coin *coin);
 
 // Allocates zeroed memory, or ends the program.
 void *allocate(size_t count, size_t size);
