@@ -304,6 +304,27 @@ static void check_time_on_arc(void) {
   }
 }
 
+// A fit in a lit room takes about as much processor time as one in a dark room, at best of a few.
+static void check_time_with_room(const Coin *in_dark, const Coin *on_show, int count) {
+  relight_limit_threads(1);
+  relight_Photo *dark_photos = coin_photograph(in_dark, count), *lit_photos = coin_photograph(on_show, count);
+  relight_RoomPicture room = coin_photograph_room(on_show);
+  double with = INFINITY, without = INFINITY;
+  for (int i = 0; i < 7; i++) {
+    clock_t start = clock();
+    relight_Surface dark = fit(dark_photos, count);
+    clock_t middle = clock();
+    relight_Surface lit = fit_with_room(lit_photos, count, room);
+    with = fmin(with, clock() - middle), without = fmin(without, middle - start);
+    relight_drop_Surface(&dark);
+    relight_drop_Surface(&lit);
+  }
+  CHECK(with <= 1.6 * without);
+  photos_free(dark_photos, count);
+  photos_free(lit_photos, count);
+  free((void *)room.pixels.data);
+}
+
 // A flat gray surface, every pixel of which is alike.
 static relight_Surface fit_gray(int width, int height) {
   size_t size = 3 * (size_t)width * height;
@@ -370,6 +391,7 @@ int main(void) {
   check_threads(photos, 12);
   check_refusals(photos);
   photos_free(photos, 12);
+  check_time_with_room(&coin, &on_show, 12);
   coin_free(&coin);
   check_time_on_arc();
   check_time_of_views();

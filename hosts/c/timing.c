@@ -1,4 +1,4 @@
-// Times a fit, a render and some views: timing SIZE PHOTO_COUNT
+// Times a fit with and without a room picture, a render and some views: timing SIZE PHOTO_COUNT
 #include <math.h>
 #include <stdio.h>
 #include <stdlib.h>
@@ -44,6 +44,20 @@ static void time_views(const relight_Surface *surface) {
   time_view(surface, "zoom 4, turned by 30", view);
 }
 
+static void time_fit_with_room(Coin coin, int count) {
+  coin.room_light = 0.25f;
+  relight_Photo *photos = coin_photograph(&coin, count);
+  relight_RoomPicture room = coin_photograph_room(&coin);
+  relight_Thresholds thresholds = relight_default_thresholds();
+  double start = milliseconds();
+  relight_SurfaceOrBadStack fitted = relight_Surface_fit_with_room((relight_PhotoSlice){photos, count}, &room, &thresholds);
+  if (fitted.kind != relight_SurfaceOrBadStack_ok) exit(1);
+  printf("fit with a room picture: %.0f ms\n", milliseconds() - start);
+  photos_free(photos, count);
+  free((void *)room.pixels.data);
+  relight_drop_Surface(&fitted.ok);
+}
+
 int main(int argc, char **argv) {
   int size = argc == 3 ? atoi(argv[1]) : 0, count = argc == 3 ? atoi(argv[2]) : 0;
   if (size < 1 || count < 1) {
@@ -52,6 +66,7 @@ int main(int argc, char **argv) {
   }
 
   Coin coin = coin_strike(size);
+  time_fit_with_room(coin, count);
   relight_Photo *photos = coin_photograph(&coin, count);
   coin_free(&coin);
 
