@@ -45,7 +45,29 @@ export fn default_thresholds() -> Thresholds { Thresholds {} }
 // Fits each pixel's slope and color. The photographs are only read, and only during this call.
 export fn Surface.fit(photos: [Photo], thresholds: Thresholds) -> Surface fails BadStack {
   claim succeeds == is_valid_stack(photos, none, thresholds)
-  claim if succeeds { result.is_fit_of(photos, none, thresholds) }
+  claim if succeeds {
+    result.width() == photos[0].layout.width and result.height() == photos[0].layout.height
+  }
+
+  claim if succeeds {
+    every y in 0..result.height() {
+      every x in 0..result.width() {
+        has_three_lights(photos, none, thresholds, x, y) or result.pixel(x, y) is :unknown
+      }
+    }
+  }
+
+  // A pixel depends on its own usable samples, on all of them, and on nothing else.
+  claim if succeeds {
+    every y in 0..result.height() {
+      every x in 0..result.width() {
+        identical(
+          result.rows[y].facet(x),
+          fitting.fitted(usable_samples(photos, none, thresholds, x, y)),
+        )
+      }
+    }
+  }
 
   fit_stack(Stack.new(photos, none, thresholds))
 }
@@ -58,36 +80,34 @@ export fn Surface.fit_with_room(
   thresholds: Thresholds,
 ) -> Surface fails BadStack {
   claim succeeds == is_valid_stack(photos, room, thresholds)
-  claim if succeeds { result.is_fit_of(photos, room, thresholds) }
+  claim if succeeds {
+    result.width() == photos[0].layout.width and result.height() == photos[0].layout.height
+  }
+
+  claim if succeeds {
+    every y in 0..result.height() {
+      every x in 0..result.width() {
+        has_three_lights(photos, room, thresholds, x, y) or result.pixel(x, y) is :unknown
+      }
+    }
+  }
+
+  // A pixel depends on its own usable samples, on all of them, and on nothing else.
+  claim if succeeds {
+    every y in 0..result.height() {
+      every x in 0..result.width() {
+        identical(
+          result.rows[y].facet(x),
+          fitting.fitted(usable_samples(photos, room, thresholds, x, y)),
+        )
+      }
+    }
+  }
 
   fit_stack(Stack.new(photos, room, thresholds))
 }
 
-// Whether the surface has the photographs' size, and each pixel is unknown unless it has three
-// lights. A pixel depends on its own usable samples, on all of them, and on nothing else.
-spec fn Surface.is_fit_of(
-  self,
-  photos: [Photo],
-  room: RoomPicture?,
-  thresholds: Thresholds,
-) -> Bool {
-  photos.size > 0
-    and @width() == photos[0].layout.width
-    and @height() == photos[0].layout.height
-    and every y in 0..@height() {
-      every x in 0..@width() {
-        (has_three_lights(photos, room, thresholds, x, y) or @pixel(x, y) is :unknown)
-          and identical(
-            @rows[y].facet(x),
-            fitting.fitted(usable_samples(photos, room, thresholds, x, y)),
-          )
-      }
-    }
-}
-
 fn fit_stack(stack: Stack) -> Surface {
-  claim result.is_fit_of(stack.photos, stack.room, stack.thresholds)
-
   rows = parallel.filled_by(stack.height, y => fit_row(stack, y))
   var unknown_count: Size = 0
   for y, row in rows {

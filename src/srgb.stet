@@ -10,11 +10,21 @@ const light_halfway_to_next: [F32; 256] = decoding_table(0.5)
 const light_steps = 8191
 const level_of_step: [u8; light_steps + 1] = encoding_table()
 
-pub fn decode(level: u8) -> F32 { light_of_level[level] }
+pub fn decode(level: u8) -> F32 {
+  claim 0.0 <= result <= 1.0
+  claim if level == 0 { identical(result, 0.0) }
+
+  light_of_level[level]
+}
 
 // Whether some light's nearest level is above this one. `encode` can't say, since its steps put it
 // a level off for light that's nearly halfway between two.
 pub fn rounds_above(light: F32, level: u8) -> Bool { light >= light_halfway_to_next[level] }
+
+// A level's own light rounds to that level.
+pub proof fn levels_round_to_themselves(level: u8, other: u8) {
+  claim rounds_above(decode(level), other) == (level > other)
+}
 
 pub fn encode(light: F32) -> u8 { level_of(step_of(light)) }
 

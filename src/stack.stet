@@ -229,13 +229,12 @@ pub fn Stack.read_samples(self, x: Size, y: Size, edit samples: List<Sample>) {
   claim identical(samples, usable_samples(@photos, @room, @thresholds, x, y))
   claim @has_repeats or has_each_lamp_once(samples)
 
-  room_levels = if @room is some(room) {
-    levels_at(room.pixels, room.layout, x, y)
+  room_light = if @room is some(room) {
+    light_of(levels_at(room.pixels, room.layout, x, y))
   } else {
-    (0, 0, 0)
+    no_light
   }
 
-  (room_red, room_green, room_blue) = room_levels
   samples.clear()
   for index, photo in @photos {
     invariant identical(samples, usable_samples(@photos[..index], @room, @thresholds, x, y))
@@ -243,17 +242,19 @@ pub fn Stack.read_samples(self, x: Size, y: Size, edit samples: List<Sample>) {
       any i in 0..index { sample.light == @lights[i].on_grid }
     }
 
-    (red, green, blue) = levels_at(photo.pixels, photo.layout, x, y)
-    color = Color {
-      red: light_above(red, room_red),
-      green: light_above(green, room_green),
-      blue: light_above(blue, room_blue),
-    }
+    levels = levels_at(photo.pixels, photo.layout, x, y)
+    color = light_above(light_of(levels), room_light)
+    prove identical(photo.light_left(@room, x, y), some(color))
+    proof srgb.levels_round_to_themselves(levels.0, @thresholds.shadow)
+    proof srgb.levels_round_to_themselves(levels.1, @thresholds.shadow)
+    proof srgb.levels_round_to_themselves(levels.2, @thresholds.shadow)
 
     // A glint goes by the photograph's own levels. One that the camera cut off at white would pass
     // for a good sample once the room's light was taken out.
-    if srgb.rounds_above(max(color.red, max(color.green, color.blue)), @thresholds.shadow)
-        and max(red, max(green, blue)) < @thresholds.glint {
+    is_usable = srgb.rounds_above(max(color.red, max(color.green, color.blue)), @thresholds.shadow)
+      and max(levels.0, max(levels.1, levels.2)) < @thresholds.glint
+    prove is_usable == photo.is_usable(@room, @thresholds, x, y)
+    if is_usable {
       light = @lights[index]
       equation = equation_for(light.unit, color, @thresholds.tolerance)
       samples.push(Sample { light: light.on_grid, color, equation })
@@ -271,9 +272,19 @@ inline fn levels_at(pixels: [u8], layout: Layout, x: Size, y: Size) -> (u8, u8, 
   (pixels[at + red_offset], pixels[at + 1], pixels[at + 2 - red_offset])
 }
 
-// How much more light a level has than the room's, or 0 if the room's is the brighter.
-inline fn light_above(level: u8, room_level: u8) -> F32 {
-  max(srgb.decode(level) - srgb.decode(room_level), 0.0)
+const no_light = Color { red: 0.0, green: 0.0, blue: 0.0 }
+
+inline fn light_of(levels: (u8, u8, u8)) -> Color {
+  Color { red: srgb.decode(levels.0), green: srgb.decode(levels.1), blue: srgb.decode(levels.2) }
+}
+
+// What's left of some light without the room's. That's nothing where the room's is the brighter.
+inline fn light_above(seen: Color, room: Color) -> Color {
+  Color {
+    red: max(seen.red - room.red, 0.0),
+    green: max(seen.green - room.green, 0.0),
+    blue: max(seen.blue - room.blue, 0.0),
+  }
 }
 
 pub fn equation_for(light: Direction, color: Color, tolerance: u8) -> Equation {
