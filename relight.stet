@@ -15,8 +15,8 @@ import ./src/shading { BadLighting, Levels, Lighting, Shader }
 import ./src/sight
 import ./src/srgb { Color }
 import ./src/stack {
-  BadStack, Photo, RoomPicture, Sample, Stack, Thresholds, has_usable, is_valid_stack,
-  usable_samples,
+  BadStack, Photo, RoomPicture, Sample, Stack, Thresholds, black_takes_nothing, has_usable,
+  is_valid_stack, usable_samples,
 }
 import ./src/view { BadView, Extent, Placement, Position, View }
 import ./src/view_painting { FlatColors }
@@ -104,7 +104,35 @@ export fn Surface.fit_with_room(
     }
   }
 
-  fit_stack(Stack.new(photos, room, thresholds))
+  // Where the room picture is black, a pixel is just what it would be with none.
+  claim if succeeds {
+    every y in 0..result.height() {
+      every x in 0..result.width() {
+        if room.is_black_at(x, y) {
+          identical(
+            result.rows[y].facet(x),
+            fitting.fitted(usable_samples(photos, none, thresholds, x, y)),
+          )
+        }
+      }
+    }
+  }
+
+  stack = Stack.new(photos, room, thresholds)
+  prove every y in 0..stack.height {
+    every x in 0..stack.width {
+      if room.is_black_at(x, y) {
+        identical(
+          usable_samples(photos, room, thresholds, x, y),
+          usable_samples(photos, none, thresholds, x, y),
+        )
+      }
+    }
+  } by {
+    if room.is_black_at(x, y) { black_takes_nothing(photos, room, thresholds, x, y) }
+  }
+
+  fit_stack(stack)
 }
 
 fn fit_stack(stack: Stack) -> Surface {

@@ -22,8 +22,16 @@ pub fn decode(level: u8) -> F32 {
 pub fn rounds_above(light: F32, level: u8) -> Bool { light >= light_halfway_to_next[level] }
 
 // A level's own light rounds to that level.
-pub proof fn levels_round_to_themselves(level: u8, other: u8) {
-  claim rounds_above(decode(level), other) == (level > other)
+pub proof fn levels_round_to_themselves(threshold: u8) {
+  claim every level: u8 {
+    rounds_above(decode(level), threshold) == (level > threshold)
+  } by {
+    one_level_rounds_to_itself(level, threshold)
+  }
+}
+
+proof fn one_level_rounds_to_itself(level: u8, threshold: u8) {
+  claim rounds_above(decode(level), threshold) == (level > threshold)
 }
 
 pub fn encode(light: F32) -> u8 { level_of(step_of(light)) }

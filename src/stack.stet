@@ -116,6 +116,75 @@ pub spec fn usable_samples(
   photos.filter_map(photo => photo.sample_at(room, thresholds, x, y))
 }
 
+// Whether the room picture has no light at a pixel. Its padding and any fourth byte don't count.
+pub spec fn RoomPicture.is_black_at(self, x: Int, y: Int) -> Bool {
+  at = @layout.offset_of(x, y)
+  0 <= at <= @pixels.size - 3 and @pixels[at] == 0 and @pixels[at + 1] == 0 and @pixels[at + 2] == 0
+}
+
+pub proof fn black_takes_nothing(
+  photos: [Photo],
+  room: RoomPicture,
+  thresholds: Thresholds,
+  x: Int,
+  y: Int,
+) {
+  require room.is_black_at(x, y)
+  claim identical(
+    usable_samples(photos, room, thresholds, x, y),
+    usable_samples(photos, none, thresholds, x, y),
+  )
+
+  prove every photo in photos {
+    identical(photo.sample_at(room, thresholds, x, y), photo.sample_at(none, thresholds, x, y))
+  } by {
+    srgb.levels_round_to_themselves(thresholds.shadow)
+    black_leaves_all_light(photo, room, x, y)
+    prove photo.is_usable(room, thresholds, x, y) == photo.is_usable(none, thresholds, x, y)
+  }
+}
+
+proof fn black_leaves_all_light(photo: Photo, room: RoomPicture, x: Int, y: Int) {
+  require room.is_black_at(x, y)
+  claim identical(photo.light_left(room, x, y), photo.light_left(none, x, y))
+
+  prove identical(light_at(room.pixels, room.layout, x, y), some(no_light))
+
+  seen = light_at(photo.pixels, photo.layout, x, y) else return
+  prove seen.red >= 0.0 and seen.green >= 0.0 and seen.blue >= 0.0
+  prove identical(seen.red - 0.0, seen.red)
+  prove identical(seen.green - 0.0, seen.green)
+  prove identical(seen.blue - 0.0, seen.blue)
+}
+
+// However bright the room is, it can't make a sample out of a shadow or a glint, or out of its own
+// light, and it never leaves less than no light.
+pub proof fn room_invents_nothing(
+  photo: Photo,
+  room: RoomPicture,
+  thresholds: Thresholds,
+  x: Int,
+  y: Int,
+) {
+  claim if photo.is_usable(room, thresholds, x, y) { photo.is_usable(none, thresholds, x, y) }
+  claim if photo.is_usable(room, thresholds, x, y) {
+    light_at(photo.pixels, photo.layout, x, y) is some(seen)
+      and light_at(room.pixels, room.layout, x, y) is some(stray)
+      and (seen.red > stray.red or seen.green > stray.green or seen.blue > stray.blue)
+  }
+
+  claim if photo.light_left(room, x, y) is some(left) {
+    left.red >= 0.0 and left.green >= 0.0 and left.blue >= 0.0
+  }
+
+  srgb.levels_round_to_themselves(thresholds.shadow)
+  prove not srgb.rounds_above(srgb.decode(0), thresholds.shadow)
+  prove if photo.light_left(room, x, y) is some(left)
+      and light_at(photo.pixels, photo.layout, x, y) is some(seen) {
+    left.red <= seen.red and left.green <= seen.green and left.blue <= seen.blue
+  }
+}
+
 pub spec fn is_valid_stack(photos: [Photo], room: RoomPicture?, thresholds: Thresholds) -> Bool {
   photos.size > 0
     and thresholds.shadow < thresholds.glint
@@ -245,9 +314,7 @@ pub fn Stack.read_samples(self, x: Size, y: Size, edit samples: List<Sample>) {
     levels = levels_at(photo.pixels, photo.layout, x, y)
     color = light_above(light_of(levels), room_light)
     prove identical(photo.light_left(@room, x, y), some(color))
-    proof srgb.levels_round_to_themselves(levels.0, @thresholds.shadow)
-    proof srgb.levels_round_to_themselves(levels.1, @thresholds.shadow)
-    proof srgb.levels_round_to_themselves(levels.2, @thresholds.shadow)
+    proof srgb.levels_round_to_themselves(@thresholds.shadow)
 
     // A glint goes by the photograph's own levels. One that the camera cut off at white would pass
     // for a good sample once the room's light was taken out.
