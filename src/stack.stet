@@ -148,10 +148,7 @@ proof fn black_leaves_all_light(photo: Photo, room: RoomPicture, x: Int, y: Int)
   require room.is_black_at(x, y)
   claim identical(photo.light_left(room, x, y), photo.light_left(none, x, y))
 
-  prove identical(light_at(room.pixels, room.layout, x, y), some(no_light))
-
   seen = light_at(photo.pixels, photo.layout, x, y) else return
-  prove seen.red >= 0.0 and seen.green >= 0.0 and seen.blue >= 0.0
   prove identical(seen.red - 0.0, seen.red)
   prove identical(seen.green - 0.0, seen.green)
   prove identical(seen.blue - 0.0, seen.blue)
