@@ -295,12 +295,7 @@ pub fn Stack.read_samples(self, x: Size, y: Size, edit samples: List<Sample>) {
   claim identical(samples, usable_samples(@photos, @room, @thresholds, x, y))
   claim @has_repeats or has_each_lamp_once(samples)
 
-  room_light = if @room is some(room) {
-    light_of(levels_at(room.pixels, room.layout, x, y))
-  } else {
-    no_light
-  }
-
+  room_light = @room.map(room => light_of(levels_at(room.pixels, room.layout, x, y)))
   samples.clear()
   for index, photo in @photos {
     invariant identical(samples, usable_samples(@photos[..index], @room, @thresholds, x, y))
@@ -308,21 +303,26 @@ pub fn Stack.read_samples(self, x: Size, y: Size, edit samples: List<Sample>) {
       any i in 0..index { sample.light == @lights[i].on_grid }
     }
 
-    levels = levels_at(photo.pixels, photo.layout, x, y)
-    color = light_above(light_of(levels), room_light)
-    prove identical(photo.light_left(@room, x, y), some(color))
-    proof srgb.levels_round_to_themselves(@thresholds.shadow)
-
     // A glint goes by the photograph's own levels. One that the camera cut off at white would pass
-    // for a good sample once the room's light was taken out.
-    is_usable = srgb.rounds_above(max(color.red, max(color.green, color.blue)), @thresholds.shadow)
-      and max(levels.0, max(levels.1, levels.2)) < @thresholds.glint
-    prove is_usable == photo.is_usable(@room, @thresholds, x, y)
-    if is_usable {
-      light = @lights[index]
-      equation = equation_for(light.unit, color, @thresholds.tolerance)
-      samples.push(Sample { light: light.on_grid, color, equation })
+    // for a good sample once the room's light was taken out. A shadow here would only get darker.
+    levels = levels_at(photo.pixels, photo.layout, x, y)
+    is_in_range = @thresholds.shadow < max(levels.0, max(levels.1, levels.2)) < @thresholds.glint
+    prove is_in_range == photo.is_usable(none, @thresholds, x, y)
+    proof if @room is some(room) { room_invents_nothing(photo, room, @thresholds, x, y) }
+    if not is_in_range { continue }
+
+    var color = light_of(levels)
+    if room_light is some(stray) {
+      color = light_above(color, stray)
+      prove identical(photo.light_left(@room, x, y), some(color))
+      if is_shadow(color, @thresholds.shadow) { continue }
     }
+
+    prove identical(photo.light_left(@room, x, y), some(color))
+    prove photo.is_usable(@room, @thresholds, x, y)
+    light = @lights[index]
+    equation = equation_for(light.unit, color, @thresholds.tolerance)
+    samples.push(Sample { light: light.on_grid, color, equation })
   }
 }
 
@@ -336,8 +336,6 @@ inline fn levels_at(pixels: [u8], layout: Layout, x: Size, y: Size) -> (u8, u8, 
   (pixels[at + red_offset], pixels[at + 1], pixels[at + 2 - red_offset])
 }
 
-const no_light = Color { red: 0.0, green: 0.0, blue: 0.0 }
-
 inline fn light_of(levels: (u8, u8, u8)) -> Color {
   Color { red: srgb.decode(levels.0), green: srgb.decode(levels.1), blue: srgb.decode(levels.2) }
 }
@@ -349,6 +347,12 @@ inline fn light_above(seen: Color, room: Color) -> Color {
     green: max(seen.green - room.green, 0.0),
     blue: max(seen.blue - room.blue, 0.0),
   }
+}
+
+inline fn is_shadow(color: Color, threshold: u8) -> Bool {
+  not (srgb.rounds_above(color.red, threshold)
+    or srgb.rounds_above(color.green, threshold)
+    or srgb.rounds_above(color.blue, threshold))
 }
 
 pub fn equation_for(light: Direction, color: Color, tolerance: u8) -> Equation {
