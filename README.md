@@ -66,6 +66,36 @@ it's fitted.
 | 48 of 2048 × 2048 | 2.5 s | 6 ms |
 | 48 of 4096 × 4096 | 9 s | 21 ms |
 
+## Photographing in a lit room
+If you can't darken the room, its light is in every photograph. The relief then comes out too flat
+and the color too bright, and shadows aren't dark. So take one more picture, the **room picture**,
+and the fit subtracts its light from each photograph. Drawing doesn't put that light back.
+```c
+// Fits a coin that was photographed in the gallery. `pixels` is the picture with the lamps off.
+relight_SurfaceOrBadStack fit_in_gallery(const relight_Photo *photos, size_t count,
+                                         relight_Bytes pixels, relight_Layout layout) {
+  relight_Thresholds thresholds = relight_default_thresholds();
+  relight_RoomPicture room = {.pixels = pixels, .layout = layout};
+  return relight_Surface_fit_with_room((relight_PhotoSlice){photos, count}, &room, &thresholds);
+}
+```
+- **Take one whenever the coin shows in a picture with all of the lamps off.** In a dark room, call
+  `relight_Surface_fit`.
+- **Turn all of the lamps off, and change nothing else.** Don't move the camera or the coin. Lock
+  the exposure, ISO and white balance, or the camera will brighten this picture.
+- **Take it just before or after the photographs,** and keep the room's light steady for them all.
+  Daylight, flickering lights and people who walk past all change it.
+- **Keep the room as dim as you can,** and expose for the lamp and the room together. A sample that
+  reaches `thresholds.glint` in the photograph is a glint, however much of that is the room's.
+- **In a bright room, raise `thresholds.shadow`.** It applies to what's left of a sample, where
+  noise counts for more. Two levels of noise leave level 6 if the room picture is 40, 15 if it's 89,
+  and 21 if it's 128. Averaging several room pictures helps too.
+- **It needs the photographs' width and height,** but has its own format and padding. One that
+  doesn't fit is refused as `relight_BadStack_bad_room`, and `failed.bad_room` says what's wrong.
+
+It's only read, and can be freed once the fit is done. The fit takes about as long as without one:
+0.4 s, 2.5 s and 10 s for the sizes above.
+
 ## Zoom, drag and turn
 ```c
 // Draws the middle of a coin four times as large as fits the screen, and turned by 30 degrees.
@@ -110,6 +140,8 @@ warning:
   arc is never checked, however long the arc is.
 - **Shadows above `thresholds.shadow` in most of a pixel's photographs.** They pass for a dark, flat
   spot 58% of the time in 14 of 24, and over 90% in 16.
+- **Room light that the room picture doesn't match,** or that has no room picture. What isn't taken
+  out counts as the lamps' light, and if too much is, the relief comes out too steep.
 - **Too few photographs of a glossy coin.** 24% of its pixels are over 10° off with 10, and 2% with 12.
 - **A tight ring of lamps.** At 12° from the camera they all glint, and 26% of the made-up coin is
   over 10° off.
@@ -128,6 +160,15 @@ Fitting:
 - A reported slope is finite, and at most 58 (89°) along each axis. A fitted wall of up to 88.8°
   isn't dropped for being steep, unless it's nearly black or over a thousand times as bright as white.
 - The count of unknown pixels equals the number that are reported unknown.
+
+The room picture:
+- A sample is its photograph's light less the room picture's, at the same pixel and in the same
+  channel, and is never negative. The shadow threshold applies to that, and the glint threshold to
+  the photograph. Rounding what's left to levels is only tested.
+- A sample isn't used if the room picture is as bright in every channel, or if it would be a shadow
+  or a glint with no room picture.
+- Wherever the room picture is black, a pixel is exactly what it is with no room picture.
+- The room picture can't be changed, since a fit only reads it, and the surface doesn't keep it.
 
 Rendering:
 - An unknown pixel has no slope, and is painted in `unknown_color` whatever the light.
@@ -163,9 +204,12 @@ passing a photograph's own memory as the frame.
 - So it's only tested that slopes and colors are right, that soft shadows and faint glints are
   discarded, and that a well-lit pixel is known. On the made-up coin, 24 photographs give a mean error
   of 0.24°, or 1.1° if it has a broad sheen. No real photographs have been tried.
+- That a lit room gives nearly the surface that a dark one does. With the room a quarter as bright as
+  a lamp, the made-up coin's mean error is 0.33°, and the fit takes about as long.
 - That the order of up to ten different lamps doesn't matter. Rounding can still decide an exact tie.
 - That lamps along an arc take about as long to fit as a dome does.
-- Converting between sRGB levels and light.
+- Converting between sRGB levels and light. Rounding what's left of a sample is tried for every pair
+  of levels.
 - That the rendering formula matches what a camera would see, apart from cast shadows, which aren't
   drawn. Shiny pictures under several lamps are within a level of a plain model.
 - A view's arithmetic: where the surface lies in the frame, the whole view, turning the lamps and
