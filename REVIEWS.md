@@ -1,0 +1,75 @@
+# Reviews
+
+## 2027-01-08, of 7058d64
+I called the release build from C, on four cores. Thresholds are the defaults, a single level is a
+gray, and "the coin" is the one in hosts/c/coin.c, photographed by its `take_photo` with the
+photograph's index as the noise seed.
+
+I tried known slopes with glints and shadows under eight rigs of 12 to 96 lamps, the coin under
+rings, arcs and crosses, and lit rooms of up to a lamp's brightness. These showed nothing wrong:
+- The ticket's cases 1, 4 and 5, and the shadow rule for every usable level against every room level.
+- 2,400 random views against a model of my own, at zooms from 1/1024 to 256, in every format. All
+  were within a level and left the padding alone. No view of 4096 × 4096 in ordinary light took 0.1 s.
+- Two threads drawing side-by-side windows of one screen, a render after a fork, and 200 fits in a
+  row, which leaked nothing.
+
+### Bugs, worst first
+**1. Lamps along a slightly wobbly arc give wrong relief over a quarter of the coin, with no warning.**
+- Input: the coin at 400 × 400, in 48 photographs. For i from 0 to 47, lamp i is at
+  (cos e cos w, sin w, sin e cos w), where e = 17° + 3.1° × i and w = 1.3° × sin(i × i radians). That's
+  a lamp moved over the coin by hand, never more than 1.3° off one plane.
+- Right answer: each pixel is near its true slope, or unknown. Glints mustn't bend the relief
+  (NOTES.md, rule 4). The stack follows README.md's advice, and its Limits don't name this rig.
+- It did: 94% of the metal is known, and **24% is over 10° off**. With `glint_strength` 0 that's 2%,
+  and a shadow threshold of 30 doesn't help. With 1.1° in place of 1.3°, every pixel is unknown, and
+  with 2°, 9% is still over 10° off. Some trios here do reach NOTES.md's volume of 0.05.
+
+**2. A minority of shadows outvotes a clean majority, and gives a dark, flat spot.**
+- Input: one pixel at the bottom of a pit, in 24 photographs. The first ten lamps are 20° above the
+  table and evenly spaced around it, and are all shadowed, at level 25. The other fourteen are 55° up
+  and evenly spaced, from +x toward +y, and show 151, 153, 158, 165, 172, 178, 182, 183, 182, 178,
+  172, 165, 158 and 153.
+- Right answer: a slope of 0.30 to the right and a color of 0.50, on which all fourteen agree, or
+  else unknown. It gives that slope and color if the shadows are 20. README.md says that shadows
+  above the threshold pass for a dark, flat spot when they're in *more than half* of the
+  photographs. These are 10 of 24, and aren't on one side.
+- It did: known, with **slope 0 and color 0.03**. So do 6 of 12, and 20 of 48. With a room picture of
+  128, ten photographs at 130 do it too. Under rings of 12, 8 and 4 lamps at 10°, 35° and 60°, 94
+  pixels of the 400 × 400 coin get under a quarter of their true red, none shadowed in over half.
+
+**3. The same wobbly arc takes ten times as long to fit as a dome.**
+- Input: bug 1's lamps, with the coin at 4096 × 4096.
+- Right answer: about the 12 s that 48 lamps in a dome took here. README.md says that lamps along
+  an arc take about as long as a dome does.
+- It did: **127 s**.
+
+**4. Thousands of photographs along an arc take minutes, however small they are.**
+- Input: 4,000 photographs of one flat pixel of color 0.5, as from a two-minute video of a moving
+  lamp. For i up to 3,998, lamp i is at (cos e, 0, sin e), where e = 17° + 146° × i / 4000. The last
+  is at (0, cos 40°, sin 40°).
+- Right answer: about the 0.12 s that 4,000 lamps in a dome take. README.md sets no limit on the
+  count, and says that an arc takes about as long.
+- It did: **98 s**. 1,000 photographs take 1.6 s, and 2,000 take 12 s.
+
+### Known gaps, for the owner to decide
+README.md or NOTES.md admits each of these. I saw each, and none gives a warning.
+- **Noise in a lit room invents relief.** Take a pixel that no lamp reaches in 24 photographs, with
+  up to two levels of noise in each and in the room picture, as the coin has. It's known 7% of the
+  time if the room is level 80, 27% at 100 and 51% at 140. README.md's figures for raising the shadow
+  threshold allow for noise in just one of the two pictures, so they suggest that 20 will do at 89.
+  It took 30 at level 100, and 40 at 160.
+- **A dark spot in a bright room gets a wrong slope.** With that noise, a color of 0.05 under 24
+  lamps is over 10° off 2% of the time if the room is 120, and 28% at 160. In the dark it never was.
+- **A room picture that doesn't match is believed.** The ticket's case 1, with 110 in place of 89,
+  gives a slope of 0.61 and not 0.50.
+- **A sample that no other lamp can check is believed.** One soft shadow bends the slope by over 5°
+  in 22% of cases under four random lamps, and 6% under five. With an arc of 48 and one lamp beside
+  it, 3% of the coin is over 10° off.
+- **A repeated lamp's first usable photograph wins, even if it's the spoiled one.** Lamps (1, 0, 1),
+  (-1, 0, 1), (0, 1, 1) and (1, 0, 1) again, at 60, 187, 157 and 117, give a slope of 0.83. Swapping
+  the first and last gives 0.47.
+- **Poor stacks are accepted.** The coin is over 10° off in 26% of its pixels under a ring 12° from
+  the camera, and in 24% if it's glossy and has 10 photographs. Pure noise is known in 0.6% of pixels
+  with 12 photographs.
+- **A photograph's own memory is accepted as the frame,** though SPEC.md says that rendering never
+  changes the photographs.
