@@ -147,50 +147,60 @@ warning:
   over 10° off.
 
 ## What's proved
+A *sample* is what one photograph shows at one pixel. It's *usable* if it's brighter than the shadow
+threshold and darker than the glint threshold. The proofs say which samples count and which bytes are
+drawn. They don't say that a slope or a color is the true one: that's only tested.
+
 Fitting:
-- A pixel is unknown unless three photographs with independent lights show it brighter than the
-  shadow threshold and darker than the glint threshold. Scaling the directions to length 1, before
-  they're compared, is only tested.
-- Each pixel is fitted from one of its own usable samples for each lamp, with your thresholds and
-  tolerance, and from nothing else. No lamp counts twice, and none is skipped. A sample that's then discarded is left out of the final slope and color.
-- If a pixel has three independent lights and its samples all agree, they're all used. If they
-  disagree, it's unknown unless more than half agree (or a quarter under a sheen, as NOTES.md says),
-  and those keep three independent lights with any one left out. Finding the slope that they're
-  judged by is only tested.
+- A pixel is unknown unless it has usable samples from three independent directions. Scaling the
+  directions to length 1, before they're compared, is only tested.
+- A pixel is fitted from its own usable samples, one for each lamp, and from nothing else. No lamp
+  counts twice, and none is skipped. Which directions count as one lamp is only tested.
+- If those samples all agree, and three have independent directions, they're all used.
+- If they disagree, the fit picks a slope, and the samples that don't match it add nothing to the
+  result. The pixel is unknown unless more than half match, or over a quarter if the rest look like
+  a sheen. Those that match also need three independent directions with any one of them left out.
+  Picking the slope is only tested, and it isn't always the one that most samples match: a minority
+  of shadows can win.
 - A reported slope is finite, and at most 58 (89°) along each axis. A fitted wall of up to 88.8°
-  isn't dropped for being steep, unless it's nearly black or over a thousand times as bright as white.
+  isn't marked unknown for being steep, unless it's nearly black or over a thousand times as bright
+  as white.
 - The count of unknown pixels equals the number that are reported unknown.
 
 The room picture:
 - A sample is its photograph's light less the room picture's, at the same pixel and in the same
-  channel, and is never negative. The shadow threshold applies to that, and the glint threshold to
-  the photograph. Rounding what's left to levels is only tested.
+  channel, and is never negative. The shadow threshold applies to what's left, and the glint
+  threshold to the photograph. Rounding what's left to levels is only tested.
 - A sample isn't used if the room picture is as bright in every channel, or if it would be a shadow
-  or a glint with no room picture.
+  or a glint with no room picture. Noise can still make a shadow usable, by leaving the photograph a
+  few levels brighter than the room picture.
 - Wherever the room picture is black, a pixel is exactly what it is with no room picture.
 - The room picture can't be changed, since a fit only reads it, and the surface doesn't keep it.
 
-Rendering:
+Rendering with no view:
 - An unknown pixel has no slope, and is painted in `unknown_color` whatever the light.
 - A known pixel is painted from its own normal and color, the ambient light and every lamp, by the
-  formula in `Shader.light_from`. A highlight is the 32nd power of its cosine, to within 0.0001.
-  A pixel's fourth byte, if it has one, is 255.
-- Rendering changes no byte outside the frame's pixels, and none at all if it's refused. It can't
-  reach the photographs, since a fit only reads them and the surface doesn't keep them.
+  formula in `Shader.light_from`. Highlights fade as NOTES.md says, to within 0.0001.
 
 Views:
-- A frame pixel has the unknown color if the pixel reported under it is unknown, and the background
-  color if there's none. Any other is worked out without either color, so neither can tint it.
-- A pixel that's reported is on the surface, and none is reported off the frame. That it's the right
-  one is only tested.
-- A view changes no byte outside the frame's pixels, and none at all if it's refused. A pixel's
-  fourth byte, if it has one, is 255.
+- A frame pixel has the unknown color if `relight_Surface_pixel_under` reports an unknown pixel
+  there, and the background color if it reports none.
+- Neither color tints any other frame pixel. What color those do get is only tested.
+- A touch never reports a pixel that's off the surface, and a touch off the frame reports none. That
+  any other touch finds the right pixel is only tested.
+
+Rendering, with or without a view:
+- It changes no byte outside the frame's pixels, and none at all if it's refused.
+- A pixel's fourth byte, if it has one, is 255.
+- It can't reach the photographs, since a fit only reads them and the surface doesn't keep them.
 
 Every call:
-- A call is refused just when a size, a stride or a threshold is wrong, there are no photographs, a
-  direction is zero or isn't finite, an amount of light or shine is negative or isn't finite, a zoom
-  isn't above 0, or a center, zoom or turn isn't finite. Which reason it gives is only tested.
-- No call panics.
+- A call is refused for these reasons, and no others. Which reason it gives is only tested.
+  - A size, a stride or a threshold is wrong, or there are no photographs.
+  - A direction is zero or isn't finite.
+  - An amount of light or shine is negative or isn't finite.
+  - A zoom isn't above 0, or a center, zoom or turn isn't finite.
+- No call panics. How long one takes isn't proved.
 
 The proofs rely on C passing true pointers and sizes. Three things abort the process, unless the
 call is inside `relight_TRY`: running out of memory, passing a number that isn't a `relight_Format`,
