@@ -9,7 +9,9 @@ I tried known slopes with glints and shadows under eight rigs of 12 to 96 lamps,
 rings, arcs and crosses, and lit rooms of up to a lamp's brightness. These showed nothing wrong:
 - The ticket's cases 1, 4 and 5, and the shadow rule for every usable level against every room level.
 - 2,400 random views against a model of my own, at zooms from 1/1024 to 256, in every format. All
-  were within a level and left the padding alone. No view of 4096 × 4096 in ordinary light took 0.1 s.
+  left the padding alone and were within a level, apart from 102 frame pixels that lay within 1e-12
+  of an edge, where rounding chose the side. No view of 4096 × 4096 under one lamp took 0.1 s, unless
+  the lamp was as faint as 1e-40, which took up to 0.7 s.
 - Two threads drawing side-by-side windows of one screen, a render after a fork, and 200 fits in a
   row, which leaked nothing.
 
