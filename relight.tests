@@ -320,6 +320,51 @@ test "a room picture isn't one of the photographs, and isn't blamed for them" {
   expect fit_in_room([gray([]), gray([139])], gray([89])) fails :bad_photo(_)
 }
 
+// Fits one gray pixel, which has each of these levels under the lamp in the same place.
+fn fit_grays(
+  lamps: [Direction],
+  levels: [u8],
+  room: u8? = none,
+  thresholds: Thresholds = Thresholds {},
+) -> Surface {
+  pixels = gray(levels)
+  var photos = List<Photo>()
+  for i, light in lamps {
+    photos.push(Photo { pixels: pixels[3 * i..3 * i + 3], layout: one_pixel, light })
+  }
+
+  level = room else return Surface.fit(photos, thresholds)
+  stray = gray([level])
+  Surface.fit_with_room(photos, RoomPicture { pixels: stray, layout: one_pixel }, thresholds)
+}
+
+test "noise in any three photographs gives no relief where no lamp reaches" {
+  lamps = ring(8, 20.0) + ring(8, 40.0) + ring(8, 60.0)
+  room: u8? = each(none, 100)
+  (quiet, noisy) = if room is none { (u8(19), u8(21)) } else { (u8(100), u8(104)) }
+  for third in 0..24 {
+    for second in 0..third {
+      for first in 0..second {
+        levels = List.filled_by(24, i => if [first, second, third].has(i) { noisy } else { quiet })
+        surface = fit_grays(lamps, levels, room)
+        expect surface.pixel(0, 0) == :unknown and surface.unknown_count() == 1
+      }
+    }
+  }
+}
+
+fn under_three_lamps(levels: [u8], room: u8? = none) -> Pixel {
+  fit_grays(case_lamps[..3], levels, room).pixel(0, 0)
+}
+
+test "a slope needs three samples that are 5 levels above the shadow threshold and the room" {
+  expect under_three_lamps([24, 24, 24]) == :unknown
+  expect is_gray_slope(under_three_lamps([25, 25, 25]), 0.0, 0.01)
+  expect under_three_lamps([144, 144, 144], 140) == :unknown
+  expect is_gray_slope(under_three_lamps([145, 145, 145], 140), 0.0, 0.03)
+  expect under_three_lamps([117, 187, 22]) == :unknown
+}
+
 const white = Color { red: 1.0, green: 1.0, blue: 1.0 }
 const marker = Levels { red: 1, green: 2, blue: 3 }
 const untouched = u8(0xA5)
