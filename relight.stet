@@ -15,7 +15,7 @@ import ./src/shading { BadLighting, Levels, Lighting, Shader }
 import ./src/sight
 import ./src/srgb { Color }
 import ./src/stack {
-  BadStack, Photo, RoomPicture, Sample, Stack, Thresholds, black_takes_nothing, has_usable,
+  BadStack, Photo, RoomPicture, Sample, Stack, Thresholds, black_takes_nothing, has_clear,
   is_valid_stack, usable_samples,
 }
 import ./src/view { BadView, Extent, Placement, Position, View }
@@ -104,6 +104,17 @@ export fn Surface.fit_with_room(
     }
   }
 
+  // A pixel that no lamp reaches is unknown, however bright the room is.
+  claim if succeeds {
+    every y in 0..result.height() {
+      every x in 0..result.width() {
+        if every photo in photos { photo.may_be_unlit(room, x, y) } {
+          result.pixel(x, y) is :unknown
+        }
+      }
+    }
+  }
+
   // Where the room picture is black, a pixel is just what it would be with none.
   claim if succeeds {
     every y in 0..result.height() {
@@ -148,7 +159,7 @@ fn fit_stack(stack: Stack) -> Surface {
   Surface { rows, width: stack.width, unknown_count }
 }
 
-// Whether a pixel has usable samples from three independent directions.
+// Whether a pixel has clearly lit samples from three independent directions.
 spec fn has_three_lights(
   photos: [Photo],
   room: RoomPicture?,
@@ -160,9 +171,9 @@ spec fn has_three_lights(
     any b: GridDirection {
       any c: GridDirection {
         are_independent(a, b, c)
-          and has_usable(photos, room, thresholds, x, y, a)
-          and has_usable(photos, room, thresholds, x, y, b)
-          and has_usable(photos, room, thresholds, x, y, c)
+          and has_clear(photos, room, thresholds, x, y, a)
+          and has_clear(photos, room, thresholds, x, y, b)
+          and has_clear(photos, room, thresholds, x, y, c)
       }
     }
   }

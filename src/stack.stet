@@ -27,14 +27,17 @@ pub data Thresholds {
   tolerance: u8 = 6,
 }
 
-// The light at one of a picture's pixels, if the picture has that pixel.
-spec fn light_at(pixels: [u8], layout: Layout, x: Int, y: Int) -> Color? {
+// The red, green and blue levels at one of a picture's pixels, if the picture has that pixel.
+spec fn channels_at(pixels: [u8], layout: Layout, x: Int, y: Int) -> (u8, u8, u8)? {
   at = layout.offset_of(x, y)
   if at < 0 or at + 3 > pixels.size { return none }
-  (first, green, last) =
-    (srgb.decode(pixels[at]), srgb.decode(pixels[at + 1]), srgb.decode(pixels[at + 2]))
-  (red, blue) = if layout.format is :rgb | :rgba { (first, last) } else { (last, first) }
-  Color { red, green, blue }
+  (first, green, last) = (pixels[at], pixels[at + 1], pixels[at + 2])
+  if layout.format is :rgb | :rgba { (first, green, last) } else { (last, green, first) }
+}
+
+spec fn light_at(pixels: [u8], layout: Layout, x: Int, y: Int) -> Color? {
+  (red, green, blue) = try channels_at(pixels, layout, x, y)
+  Color { red: srgb.decode(red), green: srgb.decode(green), blue: srgb.decode(blue) }
 }
 
 // The light at a photograph's pixel that didn't come from the room.
@@ -47,6 +50,18 @@ spec fn Photo.light_left(self, room: RoomPicture?, x: Int, y: Int) -> Color? {
     green: if stray.green > seen.green { 0.0 } else { seen.green - stray.green },
     blue: if stray.blue > seen.blue { 0.0 } else { seen.blue - stray.blue },
   }
+}
+
+// How many levels a photograph's red, green and blue are above the room picture's, or above black.
+spec fn Photo.levels_over(self, room: RoomPicture?, x: Int, y: Int) -> (Int, Int, Int)? {
+  seen = try channels_at(@pixels, @layout, x, y)
+  stray = if room is some(picture) {
+    try channels_at(picture.pixels, picture.layout, x, y)
+  } else {
+    (u8(0), u8(0), u8(0))
+  }
+
+  (Int(seen.0) - stray.0, Int(seen.1) - stray.1, Int(seen.2) - stray.2)
 }
 
 // Whether a photograph's pixel is neither dark enough to be a shadow nor bright enough to be a
@@ -73,12 +88,34 @@ pub spec fn Photo.is_usable(
   is_lit and a < thresholds.glint and b < thresholds.glint and c < thresholds.glint
 }
 
+// Whether a photograph's pixel is usable, and has a channel with more light than noise could give.
+pub spec fn Photo.is_clearly_lit(
+  self,
+  room: RoomPicture?,
+  thresholds: Thresholds,
+  x: Int,
+  y: Int,
+) -> Bool {
+  left = @light_left(room, x, y) else return false
+  (red, green, blue) = @levels_over(room, x, y) else return false
+  faintest = u8.of(Int(thresholds.shadow) + 4) else return false
+  @is_usable(room, thresholds, x, y)
+    and ((red >= 5 and srgb.rounds_above(left.red, faintest))
+      or (green >= 5 and srgb.rounds_above(left.green, faintest))
+      or (blue >= 5 and srgb.rounds_above(left.blue, faintest)))
+}
+
+// Whether noise of two levels in each picture could explain all that a photograph adds to the room.
+pub spec fn Photo.may_be_unlit(self, room: RoomPicture, x: Int, y: Int) -> Bool {
+  @levels_over(room, x, y) is some((red, green, blue)) and max(red, max(green, blue)) <= 2 + 2
+}
+
 pub spec fn Photo.is_lit_from(self, light: GridDirection) -> Bool {
   @light.unit() is some(unit) and unit.on_grid() == light
 }
 
-// Whether some photograph that's lit from this direction has a usable sample for a pixel.
-pub spec fn has_usable(
+// Whether some photograph that's lit from this direction has a clearly lit sample for a pixel.
+pub spec fn has_clear(
   photos: [Photo],
   room: RoomPicture?,
   thresholds: Thresholds,
@@ -87,7 +124,7 @@ pub spec fn has_usable(
   light: GridDirection,
 ) -> Bool {
   any i in 0..photos.size {
-    photos[i].is_lit_from(light) and photos[i].is_usable(room, thresholds, x, y)
+    photos[i].is_lit_from(light) and photos[i].is_clearly_lit(room, thresholds, x, y)
   }
 }
 
@@ -291,7 +328,7 @@ fn has_repeats(lights: [Light]) -> Bool {
 // or bright enough to be a shadow or a glint.
 pub fn Stack.read_samples(self, x: Size, y: Size, edit samples: List<Sample>) {
   require x < @width and y < @height
-  claim every sample in samples { has_usable(@photos, @room, @thresholds, x, y, sample.light) }
+  claim every sample in samples { has_clear(@photos, @room, @thresholds, x, y, sample.light) }
   claim identical(samples, usable_samples(@photos, @room, @thresholds, x, y))
   claim @has_repeats or has_each_lamp_once(samples)
 
