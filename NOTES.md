@@ -4,7 +4,7 @@
 None.
 
 ## Rules that must always hold
-1. A pixel with fewer than three usable, independent light directions is unknown.
+1. A pixel is unknown unless its slope rests on three independent samples that are clearly lit.
 2. An unknown pixel is never given relief: it has no slope, and looks the same under every light.
 3. The reported count of unknown pixels equals the number marked.
 4. Shadows and glints don't bend the relief, within the limits that README.md gives, and a clean,
@@ -18,9 +18,14 @@ None.
 9. A view changes only the frame's pixels, and nothing at all if it's refused.
 10. With no room picture, or an all-black one, the surface is exactly that of the photographs alone.
 11. The room picture is never changed, and can be freed as soon as the fit is done.
+12. With a room picture, and up to two levels of noise in each picture, a pixel that no lamp reaches
+    is unknown, however bright the room is.
 
 ## Other rules
 Fitting and light:
+- A usable sample is clearly lit if, in some one channel, what's left of it rounds to at least 5
+  levels above the shadow threshold, and the photograph is at least 5 levels above any room picture.
+  Fainter usable samples still take part in the fit. A sample that's discarded isn't one of the three.
 - Three directions count as independent when, at length 1, they span a box with a volume of at least
   0.05. Two lamps at right angles then need a third about 3° out of their plane.
 - A pixel is also unknown when its samples contradict each other and nothing shows which are right,
@@ -36,7 +41,7 @@ Fitting and light:
   sample pulls that fit toward itself, so among four evenly spaced lamps, one has to be about 24
   levels off to be noticed. With uneven lamps it can take far more.
 - Directions within about 3° count as one lamp, and a pixel takes only its first usable sample from
-  each lamp. Repeats aren't averaged. The counts here are of those samples.
+  each lamp, even if that's faint. Repeats aren't averaged. The counts here are of those samples.
 - When samples disagree, more than half have to agree on one slope. Over a quarter will do, if
   they're at least six and more than twice as many as those that are too dark, as under a sheen. Two
   thirds of them then have to be further from the mirrored lamp than the bright ones are on average.

@@ -135,11 +135,11 @@ fn is_flat(pixel: Pixel) -> Bool {
   pixel is :known(relief) and relief.slope_x.abs() < 1e-4 and relief.slope_y.abs() < 1e-4
 }
 
-test "a flat pixel is known at just the levels between the caller's thresholds" {
-  (shadow, glint) = each((u8(0), u8(255)), (5, 100), (20, 250), (90, 92), (200, 252))
+test "a flat pixel is known from 5 levels over the caller's shadow threshold, up to a glint" {
+  (shadow, glint) = each((u8(0), u8(255)), (5, 100), (20, 250), (90, 92), (90, 96), (200, 252))
   for level in 0..256 {
     pixel = gray_pixel([u8(level); 3], Thresholds { shadow, glint })
-    expect if shadow < level < glint { is_flat(pixel) } else { pixel == :unknown }
+    expect if Int(shadow) + 5 <= level < glint { is_flat(pixel) } else { pixel == :unknown }
   }
 }
 
@@ -173,7 +173,7 @@ test "a faint glow that's the same from every side gives no relief" {
     Direction { x: 0.0, y: 0.0, z: -1.0 },
   ]
 
-  glow = scaled(white, srgb.decode(4))
+  glow = scaled(white, srgb.decode(7))
   expect fit_scene(1, 1, lamps, (_, _, _) => glow, Thresholds { shadow: 2 }).pixel(0, 0) == :unknown
 }
 
@@ -363,6 +363,12 @@ test "a slope needs three samples that are 5 levels above the shadow threshold a
   expect under_three_lamps([144, 144, 144], 140) == :unknown
   expect is_gray_slope(under_three_lamps([145, 145, 145], 140), 0.0, 0.03)
   expect under_three_lamps([117, 187, 22]) == :unknown
+}
+
+test "a faint sample still takes part in the fit" {
+  expect is_flat(under_three_lamps([30, 30, 30]))
+  expect fit_grays(case_lamps, [30, 30, 30, 24]).pixel(0, 0) is :known(relief)
+    and relief.slope_y < -0.1
 }
 
 const white = Color { red: 1.0, green: 1.0, blue: 1.0 }

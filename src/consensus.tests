@@ -6,7 +6,7 @@ const flat = Normal { x: 0.0, y: 0.0, z: 10.0 }
 // A sample that's this many tolerances brighter than `flat` predicts.
 fn off_by(tolerances: F32) -> Sample {
   light = GridDirection { x: 0, y: 0, z: 10_000 }
-  Sample { light, color: bronze, equation: [0.0, 0.0, 1.0, 10.0 + tolerances] }
+  Sample { light, color: bronze, equation: [0.0, 0.0, 1.0, 10.0 + tolerances], is_clear: true }
 }
 
 test "a sample agrees up to one tolerance either way" {

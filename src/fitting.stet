@@ -30,14 +30,11 @@ const min_brightness = 1e-5
 pub fn fit(edit samples: List<Sample>, plane: Plane = Plane.empty()) -> Facet? {
   // Samples vouch for each other here, which only means something if their lamps differ.
   proved require repeats.has_each_lamp_once(samples)
-  claim if result is not none {
-    has_independent_trio(old samples) and has_independent_trio(samples)
-  }
-
+  claim if result is not none { has_clear_trio(old samples) and has_clear_trio(samples) }
   claim if result is some(facet) { facet.is_visible() }
 
   // Samples that all agree are all used, and give a facet unless it's edge on or faces away.
-  claim if has_independent_trio(old samples) and all_agree(old samples) {
+  claim if has_clear_trio(old samples) and all_agree(old samples) {
     identical(samples, old samples) and identical(result, facet_for(best_fit(samples), samples))
   }
 
@@ -52,7 +49,7 @@ pub fn fit(edit samples: List<Sample>, plane: Plane = Plane.empty()) -> Facet? {
   }
 
   // Such a pixel is fitted just when the samples that agree pass each rule, and it keeps them all.
-  claim if has_independent_trio(old samples) and not all_agree(old samples) {
+  claim if has_clear_trio(old samples) and not all_agree(old samples) {
     if is_settled(old samples) {
       identical(samples, agreeing_samples(old samples))
         and identical(result, facet_for(best_fit(samples), samples))
@@ -61,7 +58,7 @@ pub fn fit(edit samples: List<Sample>, plane: Plane = Plane.empty()) -> Facet? {
     }
   }
 
-  if find_independent_trio(samples, plane) is none { return none }
+  if find_clear_trio(samples, plane) is none { return none }
   overall = best_fit(samples)
   if samples.all(sample => consensus.agrees(overall, sample)) { return facet_for(overall, samples) }
 
@@ -70,6 +67,7 @@ pub fn fit(edit samples: List<Sample>, plane: Plane = Plane.empty()) -> Facet? {
   if consensus.is_chance(refined, samples) or consensus.has_rival(refined, samples) { return none }
 
   samples.retain(sample => consensus.agrees(refined, sample))
+  if find_clear_trio(samples, plane) is none { return none }
   if not confirm_each_other(samples, plane) { return none }
   facet_for(best_fit(samples), samples)
 }
@@ -97,6 +95,7 @@ spec fn is_settled(samples: [Sample]) -> Bool {
     and consensus.is_convincing(refined_suggestion(samples), samples)
     and not consensus.is_chance(refined_suggestion(samples), samples)
     and not consensus.has_rival(refined_suggestion(samples), samples)
+    and has_clear_trio(kept)
     and every spared in 0..kept.size { has_trio_without(kept, spared) }
 }
 
@@ -115,11 +114,15 @@ pub fn fitted(samples: [Sample]) -> Facet? {
   fit(edit kept)
 }
 
-pub spec fn has_independent_trio(samples: [Sample]) -> Bool {
+// Whether three samples are clearly lit, and have independent lights.
+pub spec fn has_clear_trio(samples: [Sample]) -> Bool {
   any i in 0..samples.size {
-    any j in 0..samples.size {
-      any k in 0..samples.size {
-        are_independent(samples[i].light, samples[j].light, samples[k].light)
+    any j in i + 1..samples.size {
+      any k in j + 1..samples.size {
+        samples[i].is_clear
+          and samples[j].is_clear
+          and samples[k].is_clear
+          and are_independent(samples[i].light, samples[j].light, samples[k].light)
       }
     }
   }
@@ -145,20 +148,27 @@ fn confirm_each_other(samples: [Sample], plane: Plane) -> Bool {
   claim result
     == (samples.size > 0 and every spared in 0..samples.size { has_trio_without(samples, spared) })
 
-  trio = find_independent_trio(samples, plane) else return false
-  trio.all(member => find_independent_trio(samples, plane, without: member) is not none)
+  trio = find_trio(samples, plane, _ => true) else return false
+  trio.all(member => find_trio(samples, plane, at => at != member) is not none)
 }
 
-// Returns the positions of three samples whose lights are independent.
-fn find_independent_trio(samples: [Sample], plane: Plane, without: Size? = none) -> [Size; 3]? {
-  claim if without is none { (result is not none) == has_independent_trio(samples) }
+fn find_clear_trio(samples: [Sample], plane: Plane) -> [Size; 3]? {
+  claim (result is not none) == has_clear_trio(samples)
+
+  find_trio(samples, plane, at => samples[at].is_clear)
+}
+
+// Returns three of the included positions, whose samples have independent lights.
+inline fn find_trio(
+  samples: [Sample],
+  plane: Plane,
+  is_included: pure fn(Size) -> Bool,
+) -> [Size; 3]? {
   claim if result is none {
     every i in 0..samples.size {
       every j in i + 1..samples.size {
         every k in j + 1..samples.size {
-          without == i
-            or without == j
-            or without == k
+          not (is_included(i) and is_included(j) and is_included(k))
             or not are_independent(samples[i].light, samples[j].light, samples[k].light)
         }
       }
@@ -167,49 +177,40 @@ fn find_independent_trio(samples: [Sample], plane: Plane, without: Size? = none)
 
   claim if result is some([i, j, k]) {
     i < j < k < samples.size
-      and without != i
-      and without != j
-      and without != k
+      and is_included(i)
+      and is_included(j)
+      and is_included(k)
       and are_independent(samples[i].light, samples[j].light, samples[k].light)
   }
 
-  if are_in_plane(samples, plane, without) { return none }
+  if are_in_plane(samples, plane, is_included) { return none }
 
   for i in 0..samples.size {
-    if without == i { continue }
+    if not is_included(i) { continue }
     for j in i + 1..samples.size {
-      if without == j { continue }
+      if not is_included(j) { continue }
       for k in j + 1..samples.size {
-        if without != k and are_independent(samples[i].light, samples[j].light, samples[k].light) {
+        if is_included(k)
+            and are_independent(samples[i].light, samples[j].light, samples[k].light) {
           return [i, j, k]
         }
       }
     }
   }
 
-  proof if without is none { one_order_is_enough(samples) }
   none
 }
 
-fn are_in_plane(samples: [Sample], plane: Plane, without: Size?) -> Bool {
+inline fn are_in_plane(
+  samples: [Sample],
+  plane: Plane,
+  is_included: pure fn(Size) -> Bool,
+) -> Bool {
   for at, sample in samples {
-    if without != at and not plane.lights.has(sample.light) { return false }
+    if is_included(at) and not plane.lights.has(sample.light) { return false }
   }
 
   true
-}
-
-// Independence doesn't depend on order, so each trio only has to be tried once.
-proof fn one_order_is_enough(samples: [Sample]) {
-  require every i in 0..samples.size {
-    every j in i + 1..samples.size {
-      every k in j + 1..samples.size {
-        not are_independent(samples[i].light, samples[j].light, samples[k].light)
-      }
-    }
-  }
-
-  claim not has_independent_trio(samples)
 }
 
 fn facet_for(normal: Normal, samples: [Sample]) -> Facet? {

@@ -6,7 +6,12 @@ type Tenths = Int where -4 <= it <= 4
 
 fn sample_of(lamp: Direction, color: Color) -> Sample {
   unit = lamp.unit() else panic("a test's lamp points somewhere")
-  Sample { light: unit.on_grid(), color, equation: stack.equation_for(unit, color, 6) }
+  Sample {
+    light: unit.on_grid(),
+    color,
+    equation: stack.equation_for(unit, color, 6),
+    is_clear: true,
+  }
 }
 
 fn bronze_samples(lamps: [Direction], slope_x: F32, slope_y: F32) -> List<Sample> {
@@ -72,6 +77,18 @@ fn spoiled_samples(lamps: [Direction], spoiled: [Int], factor: F32) -> List<Samp
     scale = shading(0.1, 0.2, lamps[i]) * if spoiled.has(i) { factor } else { 1.0 }
     sample_of(lamps[i], scaled(bronze, scale))
   })
+}
+
+test "a clearly lit sample that's discarded doesn't count toward the three" {
+  clear_count = each(3, 4)
+  var samples = spoiled_samples(dome(12), [0], 1.9)
+  for edit sample in samples[clear_count..] { sample.is_clear = false }
+  found = fit(edit samples)
+  expect if clear_count == 3 {
+    found is none
+  } else {
+    is_bronze_at(found, 0.1, 0.2) and samples.size == 11
+  }
 }
 
 test "one faint glint or soft shadow among five or more lamps is discarded" {

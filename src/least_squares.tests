@@ -9,6 +9,7 @@ test "the normal is the best fit to all of the included samples" {
     light: GridDirection { x: i, y: 0, z: 0 },
     color: bronze,
     equation: [F32(rng.normal()), F32(rng.normal()), F32(rng.normal()), F32(rng.normal())],
+    is_clear: true,
   })
 
   // At the best fit, no small step along any axis makes the sum of squared errors smaller.

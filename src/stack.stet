@@ -139,7 +139,12 @@ pub spec fn Photo.sample_at(
   if not @is_usable(room, thresholds, x, y) { return none }
   unit = try @light.unit()
   color = try @light_left(room, x, y)
-  Sample { light: unit.on_grid(), color, equation: equation_for(unit, color, thresholds.tolerance) }
+  Sample {
+    light: unit.on_grid(),
+    color,
+    equation: equation_for(unit, color, thresholds.tolerance),
+    is_clear: @is_clearly_lit(room, thresholds, x, y),
+  }
 }
 
 // All of a pixel's usable samples, in the order of the photographs.
@@ -178,6 +183,7 @@ pub proof fn black_takes_nothing(
     srgb.levels_round_to_themselves(thresholds.shadow)
     black_leaves_all_light(photo, room, x, y)
     prove photo.is_usable(room, thresholds, x, y) == photo.is_usable(none, thresholds, x, y)
+    prove photo.levels_over(room, x, y) == photo.levels_over(none, x, y)
   }
 }
 
@@ -246,7 +252,13 @@ pub type BadStack =
   | bad_room(BadLayout)
 
 // What one photograph's lamp shows at one pixel.
-pub data Sample { light: GridDirection, color: Color, equation: Equation }
+pub data Sample {
+  light: GridDirection,
+  color: Color,
+  equation: Equation,
+  // Whether it's clearly lit. A fainter sample may be nothing but the camera's noise.
+  is_clear: Bool,
+}
 
 // A matte surface's brightness is `light · normal`, if the normal's length is the surface's own
 // brightness. This holds the light's x, y and z and then the brightness, all divided by the
@@ -328,11 +340,15 @@ fn has_repeats(lights: [Light]) -> Bool {
 // or bright enough to be a shadow or a glint.
 pub fn Stack.read_samples(self, x: Size, y: Size, edit samples: List<Sample>) {
   require x < @width and y < @height
-  claim every sample in samples { has_clear(@photos, @room, @thresholds, x, y, sample.light) }
+  claim every sample in samples {
+    if sample.is_clear { has_clear(@photos, @room, @thresholds, x, y, sample.light) }
+  }
+
   claim identical(samples, usable_samples(@photos, @room, @thresholds, x, y))
   claim @has_repeats or has_each_lamp_once(samples)
 
-  room_light = @room.map(room => light_of(levels_at(room.pixels, room.layout, x, y)))
+  room_levels = @room.map(room => levels_at(room.pixels, room.layout, x, y))
+  room_light = room_levels.map(levels => light_of(levels))
   samples.clear()
   for index, photo in @photos {
     invariant identical(samples, usable_samples(@photos[..index], @room, @thresholds, x, y))
@@ -359,7 +375,9 @@ pub fn Stack.read_samples(self, x: Size, y: Size, edit samples: List<Sample>) {
     prove photo.is_usable(@room, @thresholds, x, y)
     light = @lights[index]
     equation = equation_for(light.unit, color, @thresholds.tolerance)
-    samples.push(Sample { light: light.on_grid, color, equation })
+    is_clear = is_above_noise(levels, room_levels else (0, 0, 0), color, @thresholds.shadow)
+    prove is_clear == photo.is_clearly_lit(@room, @thresholds, x, y)
+    samples.push(Sample { light: light.on_grid, color, equation, is_clear })
   }
 }
 
@@ -390,6 +408,17 @@ inline fn is_shadow(color: Color, threshold: u8) -> Bool {
   not (srgb.rounds_above(color.red, threshold)
     or srgb.rounds_above(color.green, threshold)
     or srgb.rounds_above(color.blue, threshold))
+}
+
+// Two levels of noise in each of two pictures can set them this far apart.
+const max_noise = 4
+
+// Whether some channel is further than noise could put it above both the room and the shadows.
+inline fn is_above_noise(seen: (u8, u8, u8), room: (u8, u8, u8), left: Color, shadow: u8) -> Bool {
+  faintest = u8.of(Int(shadow) + max_noise) else return false
+  (Int(seen.0) - room.0 > max_noise and srgb.rounds_above(left.red, faintest))
+    or (Int(seen.1) - room.1 > max_noise and srgb.rounds_above(left.green, faintest))
+    or (Int(seen.2) - room.2 > max_noise and srgb.rounds_above(left.blue, faintest))
 }
 
 pub fn equation_for(light: Direction, color: Color, tolerance: u8) -> Equation {

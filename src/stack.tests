@@ -25,6 +25,25 @@ test is_kept {
   90, 90, 250   => false
 }
 
+fn is_clear(levels: [u8; 3], room: [u8; 3], shadow: u8) -> Bool {
+  photos = [Photo { pixels: levels, layout: one_pixel, light: overhead }]
+  picture = RoomPicture { pixels: room, layout: one_pixel }
+  var samples = List<Sample>()
+  Stack.new(photos, picture, Thresholds { shadow, glint: 255 }).read_samples(0, 0, edit samples)
+  samples[0].is_clear
+}
+
+test is_clear {
+  [24, 24, 24], [0, 0, 0], 20     => false
+  [0, 0, 25], [0, 0, 0], 20       => true
+  [0, 204, 0], [0, 200, 0], 20    => false
+  [0, 205, 0], [0, 200, 0], 20    => true
+  // One channel has to pass both tests.
+  [204, 9, 0], [200, 0, 0], 20    => false
+  [254, 254, 254], [0, 0, 0], 249 => true
+  [254, 254, 254], [0, 0, 0], 253 => false
+}
+
 test "a pixel is found past the padding, in each format" {
   (format, pixel) =
     each((Format.rgb, "abc"), (Format.bgr, "cba"), (Format.rgba, "abc~"), (Format.bgra, "cba~"))
@@ -110,6 +129,10 @@ test "samples are what a plain model leaves, whatever each picture's format and 
 
     color = Color { red: F32(left[0]), green: F32(left[1]), blue: F32(left[2]) }
     expect samples.size == 1 and studio.is_near(samples[0].color, color, 1e-6)
+    expect samples[0].is_clear == [0, 1, 2].any(k => {
+      exact_level(left[k]).round() >= F64(thresholds.shadow) + 5.0 and seen[k] >= stray[k] + 5
+    })
+
     expect samples[0].equation
       == equation_for(Direction { ..overhead, z: 1.0 }, samples[0].color, 6)
   }
