@@ -63,18 +63,20 @@ static double degrees_between(relight_Relief a, relight_Relief b) {
 typedef struct {
   double degrees, color;  // The mean errors of the known pixels.
   double unknown, wrong;  // The shares of the metal that are unknown, and over 10 degrees off.
-} Limits;
+} Errors;
 
-static void check_recovery(const Coin *coin, int count, Limits limits) {
-  relight_Photo *photos = coin_photograph(coin, count);
+// Photographs and fits the coin, and compares the surface with the truth.
+static Errors errors_under(const Coin *coin, const char *name, Rig rig) {
+  int size = coin->size, count = rig.count;
+  relight_Photo *photos = coin_photograph_under(coin, &rig);
   relight_RoomPicture room = coin_photograph_room(coin);
   relight_Surface surface = coin->room_light > 0 ? fit_with_room(photos, count, room) : fit(photos, count);
   photos_free(photos, count);
   free((void *)room.pixels.data);
 
   double cloth = 0, known = 0, unknown = 0, wrong = 0, degrees = 0, color_error = 0;
-  for (int at = 0; at < SIZE * SIZE; at++) {
-    relight_Pixel pixel = relight_Surface_pixel(&surface, at % SIZE, at / SIZE);
+  for (int at = 0; at < size * size; at++) {
+    relight_Pixel pixel = relight_Surface_pixel(&surface, at % size, at / size);
     if (!coin->is_metal[at]) {
       CHECK(pixel.kind == relight_Pixel_unknown);
       cloth++;
@@ -88,13 +90,20 @@ static void check_recovery(const Coin *coin, int count, Limits limits) {
     }
   }
 
-  double metal = known + unknown;
-  printf("%d photographs, room light %.2f: mean error %.2f degrees, %.2f%% unknown, %.3f%% wrong, color error %.4f\n",
-         count, coin->room_light, degrees / known, 100 * unknown / metal, 100 * wrong / metal, color_error / known / 3);
   CHECK(relight_Surface_unknown_count(&surface) == cloth + unknown);
-  CHECK(degrees / known <= limits.degrees && unknown / metal <= limits.unknown && wrong / metal <= limits.wrong);
-  CHECK(color_error / known / 3 <= limits.color);
   relight_drop_Surface(&surface);
+
+  double metal = known + unknown;
+  Errors errors = {degrees / known, color_error / known / 3, unknown / metal, wrong / metal};
+  printf("%s, %d photographs, room light %.2f: mean error %.2f degrees, %.2f%% unknown, %.3f%% wrong, color error %.4f\n",
+         name, count, coin->room_light, errors.degrees, 100 * errors.unknown, 100 * errors.wrong, errors.color);
+  return errors;
+}
+
+static void check_recovery(const Coin *coin, int count, Errors limits) {
+  Errors errors = errors_under(coin, "dome", dome_of(count));
+  CHECK(errors.degrees <= limits.degrees && errors.unknown <= limits.unknown && errors.wrong <= limits.wrong);
+  CHECK(errors.color <= limits.color);
 }
 
 // Copies bytes to memory that ends at a page which can't be touched, so that an overrun crashes.
@@ -277,11 +286,6 @@ static double seconds_to_fit(const relight_Direction *lamps, int spoiled, float 
   return least;
 }
 
-static relight_Direction lamp_at(float turn, float degrees_up) {
-  float up = degrees_up * M_PI / 180;
-  return (relight_Direction){cosf(up) * cosf(turn), cosf(up) * sinf(turn), sinf(up)};
-}
-
 // Lamps along an arc, with one beside it, take about as long to fit as a dome does. That's so however
 // the arc is turned, wherever that lamp is in the stack, and whichever lamp is spoiled.
 static void check_time_on_arc(void) {
@@ -369,20 +373,20 @@ static void check_time_of_views(void) {
 
 int main(void) {
   Coin coin = coin_strike(SIZE);
-  check_recovery(&coin, 8, (Limits){.degrees = 0.7, .color = 0.005, .unknown = 0.001, .wrong = 0.0005});
-  check_recovery(&coin, 12, (Limits){.degrees = 0.5, .color = 0.005, .unknown = 0.0001});
-  check_recovery(&coin, 24, (Limits){.degrees = 0.3, .color = 0.005});
-  check_recovery(&coin, 100, (Limits){.degrees = 0.2, .color = 0.005});
+  check_recovery(&coin, 8, (Errors){.degrees = 0.7, .color = 0.005, .unknown = 0.001, .wrong = 0.0005});
+  check_recovery(&coin, 12, (Errors){.degrees = 0.5, .color = 0.005, .unknown = 0.0001});
+  check_recovery(&coin, 24, (Errors){.degrees = 0.3, .color = 0.005});
+  check_recovery(&coin, 100, (Errors){.degrees = 0.2, .color = 0.005});
 
   Coin satin = coin;  // Its sheen is so broad that it touches most of a pixel's samples.
   satin.glint_strength = 0.4f;
   satin.glint_sharpness = 20;
-  check_recovery(&satin, 24, (Limits){.degrees = 1.2, .color = 0.04, .unknown = 0.001, .wrong = 0.002});
+  check_recovery(&satin, 24, (Errors){.degrees = 1.2, .color = 0.04, .unknown = 0.001, .wrong = 0.002});
 
   Coin on_show = coin;  // It's in a gallery that's a quarter as bright as a lamp.
   on_show.room_light = 0.25f;
-  check_recovery(&on_show, 12, (Limits){.degrees = 0.6, .color = 0.005, .unknown = 0.0001});
-  check_recovery(&on_show, 24, (Limits){.degrees = 0.4, .color = 0.005});
+  check_recovery(&on_show, 12, (Errors){.degrees = 0.6, .color = 0.005, .unknown = 0.0001});
+  check_recovery(&on_show, 24, (Errors){.degrees = 0.4, .color = 0.005});
 
   relight_Photo *photos = coin_photograph(&coin, 12);
   check_black_room(photos, 12);

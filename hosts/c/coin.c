@@ -116,14 +116,40 @@ static relight_Photo take_photo(const Coin *coin, relight_Direction lamp, uint32
   return (relight_Photo){.pixels = {pixels, size}, .layout = layout, .light = lamp};
 }
 
-relight_Photo *coin_photograph(const Coin *coin, int count) {
-  relight_Photo *photos = allocate(count, sizeof *photos);
-  for (int i = 0; i < count; i++) {
-    float turn = 2.4f * i, elevation = (15 + 55.0f * (i + 0.5f) / count) * PI / 180;
-    relight_Direction lamp = {cosf(elevation) * cosf(turn), cosf(elevation) * sinf(turn), sinf(elevation)};
-    photos[i] = take_photo(coin, lamp, i);
+relight_Direction lamp_at(float turn, float degrees_up) {
+  float up = degrees_up * PI / 180;
+  return (relight_Direction){cosf(up) * cosf(turn), cosf(up) * sinf(turn), sinf(up)};
+}
+
+static void add_lamp(Rig *rig, relight_Direction lamp) {
+  if (rig->count == sizeof rig->lamps / sizeof lamp) {
+    fputs("too many lamps\n", stderr);
+    exit(1);
   }
+  rig->lamps[rig->count++] = lamp;
+}
+
+Rig with_spiral(Rig rig, int count, float lowest, float highest) {
+  for (int i = 0; i < count; i++) add_lamp(&rig, lamp_at(2.4f * i, lowest + (highest - lowest) * (i + 0.5f) / count));
+  return rig;
+}
+
+Rig with_ring(Rig rig, int count, float height) {
+  for (int i = 0; i < count; i++) add_lamp(&rig, lamp_at(2 * PI * i / count, height));
+  return rig;
+}
+
+Rig dome_of(int count) { return with_spiral(NO_LAMPS, count, 15, 70); }
+
+relight_Photo *coin_photograph_under(const Coin *coin, const Rig *rig) {
+  relight_Photo *photos = allocate(rig->count, sizeof *photos);
+  for (int i = 0; i < rig->count; i++) photos[i] = take_photo(coin, rig->lamps[i], i);
   return photos;
+}
+
+relight_Photo *coin_photograph(const Coin *coin, int count) {
+  Rig dome = dome_of(count);
+  return coin_photograph_under(coin, &dome);
 }
 
 relight_RoomPicture coin_photograph_room(const Coin *coin) {

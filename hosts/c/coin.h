@@ -16,8 +16,25 @@ typedef struct {
 Coin coin_strike(int size);
 void coin_free(Coin *coin);
 
-// Photographs the coin under a dome of lamps, with cast shadows, glints, stray light and noise.
-relight_Photo *coin_photograph(const Coin *coin, int count);
+// Some lamps, one for each photograph. Their heights are in degrees above the table.
+typedef struct {
+  int count;
+  relight_Direction lamps[1000];
+} Rig;
+
+relight_Direction lamp_at(float turn, float degrees_up);
+
+// Each of these returns a rig with more lamps at its end. NO_LAMPS is the one to start from.
+#define NO_LAMPS ((Rig){0})
+Rig with_spiral(Rig rig, int count, float lowest, float highest);
+Rig with_ring(Rig rig, int count, float height);
+
+// The usual rig, which is a spiral from 15 to 70 degrees.
+Rig dome_of(int count);
+
+// Photographs the coin with cast shadows, glints, stray light and noise.
+relight_Photo *coin_photograph_under(const Coin *coin, const Rig *rig);
+relight_Photo *coin_photograph(const Coin *coin, int count);  // Under a dome.
 void photos_free(relight_Photo *photos, int count);
 
 // Takes a picture of the coin with all of the lamps off. The caller frees its pixels.
