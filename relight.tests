@@ -2,7 +2,7 @@ import random
 import ./src/direction { Direction }
 import ./src/picture { Format }
 import ./src/shading { Lamp, Levels }
-import ./src/studio { bronze, dome, ring, scaled }
+import ./src/studio { bronze, dome, lamp_at, ring, scaled }
 
 type Side = Int where 1 <= it <= 5
 
@@ -369,6 +369,18 @@ test "a faint sample still takes part in the fit" {
   expect is_flat(under_three_lamps([30, 30, 30]))
   expect fit_grays(case_lamps, [30, 30, 30, 24]).pixel(0, 0) is :known(relief)
     and relief.slope_y < -0.1
+}
+
+test "high lamps that share a sheen don't outvote the low ones" {
+  lamps = ring(6, 15.0)
+    + List.filled_by(6, i => lamp_at(F64(30 + 60 * i).to_radians(), 30.0))
+    + ring(16, 80.0)
+  low: List<u8> = [62, 71, 85, 92, 85, 71, 100, 108, 115, 115, 108, 100]
+  high: List<u8> = [199, 200, 201, 204, 208, 211, 215, 217, 218, 217, 215, 211, 208, 204, 201, 200]
+  expect is_gray_slope(fit_grays(lamps[..12], low).pixel(0, 0), 0.1, 0.3)
+
+  pixel = fit_grays(lamps, low + high).pixel(0, 0)
+  expect pixel == :unknown or is_gray_slope(pixel, 0.1, 0.3)
 }
 
 const white = Color { red: 1.0, green: 1.0, blue: 1.0 }

@@ -106,6 +106,23 @@ static void check_recovery(const Coin *coin, int count, Errors limits) {
   CHECK(errors.color <= limits.color);
 }
 
+// Its sheen is so broad that it touches most of a pixel's samples.
+static Coin satin_of(Coin coin) {
+  coin.glint_strength = 0.4f;
+  coin.glint_sharpness = 20;
+  return coin;
+}
+
+// Where awkward lamps can't settle a pixel, it's unknown and not wrong. README.md quotes these figures.
+static void check_awkward_rigs(void) {
+  Coin coin = coin_strike(400), satin = satin_of(coin);
+  CHECK(errors_under(&coin, "dome", dome_of(24)).unknown <= 0.005);
+  CHECK(errors_under(&satin, "satin, dome", dome_of(24)).unknown <= 0.005);
+  CHECK(errors_under(&satin, "satin, dome and high spiral", with_spiral(dome_of(24), 24, 70, 85)).wrong < 0.15);
+  CHECK(errors_under(&satin, "satin, dome and high ring", with_ring(dome_of(12), 12, 80)).wrong < 0.15);
+  coin_free(&coin);
+}
+
 // Copies bytes to memory that ends at a page which can't be touched, so that an overrun crashes.
 static uint8_t *fenced_copy(const uint8_t *bytes, size_t size, int protection) {
   size_t page = sysconf(_SC_PAGESIZE), room = (size + page - 1) / page * page;
@@ -378,9 +395,7 @@ int main(void) {
   check_recovery(&coin, 24, (Errors){.degrees = 0.3, .color = 0.005});
   check_recovery(&coin, 100, (Errors){.degrees = 0.2, .color = 0.005});
 
-  Coin satin = coin;  // Its sheen is so broad that it touches most of a pixel's samples.
-  satin.glint_strength = 0.4f;
-  satin.glint_sharpness = 20;
+  Coin satin = satin_of(coin);
   check_recovery(&satin, 24, (Errors){.degrees = 1.2, .color = 0.04, .unknown = 0.001, .wrong = 0.002});
 
   Coin on_show = coin;  // It's in a gallery that's a quarter as bright as a lamp.
@@ -397,6 +412,7 @@ int main(void) {
   photos_free(photos, 12);
   check_time_with_room(&coin, &on_show, 12);
   coin_free(&coin);
+  check_awkward_rigs();
   check_time_on_arc();
   check_time_of_views();
 }
