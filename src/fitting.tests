@@ -229,6 +229,45 @@ test "it takes six samples to show the surface beneath a sheen" {
   expect if matte_count < 6 { found is none } else { is_bronze_at(found, 0.1, 0.2) }
 }
 
+// A lamp's sample of a bronze facet whose sheen has this strength.
+fn satin_sample(lamp: Direction, slope_x: F32, slope_y: F32, strength: F32) -> Sample {
+  matte = scaled(bronze, shading(slope_x, slope_y, lamp))
+  sheen = strength * studio.gloss(slope_x, slope_y, lamp).pow(0.625)
+  sample_of(lamp, Color {
+    red: matte.red + sheen,
+    green: matte.green + sheen,
+    blue: matte.blue + sheen,
+  })
+}
+
+fn degrees_off(facet: Facet, slope_x: F32, slope_y: F32) -> F32 {
+  min(shading(slope_x, slope_y, facet.normal), 1.0).acos().to_degrees()
+}
+
+test "adding high lamps to a good stack rarely bends a satin facet" {
+  // The photographs can't always settle it, so this limits how many good pixels go wrong.
+  var rng = random.new(1), good_count = 0, bent_count = 0
+  for _ in 0..1000 {
+    (slope_x, slope_y) = (F32(0.2 * rng.normal()), F32(0.2 * rng.normal()))
+    strength = F32(0.2 + 0.3 * rng.float())
+    low = dome(rng.between(12, 32)).map(lamp => satin_sample(lamp, slope_x, slope_y, strength))
+    if not (fitted(low) is some(before) and degrees_off(before, slope_x, slope_y) < 5.0) {
+      continue
+    }
+
+    good_count += 1
+
+    high =
+      List.filled_by(rng.between(8, 40), _ => lamp_at(6.3 * rng.float(), 70.0 + 15.0 * rng.float()))
+    all = low + high.map(lamp => satin_sample(lamp, slope_x, slope_y, strength))
+    if fitted(all) is some(after) and degrees_off(after, slope_x, slope_y) > 10.0 {
+      bent_count += 1
+    }
+  }
+
+  expect good_count >= 500 and bent_count * 100 < good_count * 15
+}
+
 test "the order of up to ten noisy samples doesn't matter" {
   var rng = random.new(each(0..300))
   var samples = dome(rng.between(5, 10)).map(lamp => {
