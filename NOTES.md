@@ -46,6 +46,8 @@ Fitting and light:
   they're at least six and more than twice as many as those that are too dark, as under a sheen. Two
   thirds of them then have to be further from the mirrored lamp than the bright ones are on average.
   Pure noise still passes by chance, in about 2% of pixels with 12 photographs and 0.2% with 24.
+- If more than half agree but some sample is too dark, those that agree also need two fifths of the
+  lamps' leverage, or the pixel is unknown. A lamp's leverage is the squared cosine of its height.
 - If five or six samples disagree, or just four of seven agree, the pixel is unknown when a slope
   that's more than 5° away explains as many of them.
 - The samples that agree also have to keep three independent lights with any one of them left out.

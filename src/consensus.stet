@@ -49,9 +49,14 @@ pub fn is_convincing(normal: Normal, samples: [Sample]) -> Bool {
   agreeing >= 6 and agreeing * 4 > samples.size and darker * 2 < agreeing
 }
 
+// Whether something other than the true surface could have made these samples agree with a normal.
+pub fn is_in_doubt(normal: Normal, samples: [Sample]) -> Bool {
+  is_chance(normal, samples) or leans_on_high_lamps(normal, samples) or has_rival(normal, samples)
+}
+
 // Whether those that agree with a normal are just the darkest of some noise. They are if they lack
 // a majority and aren't clear of where a sheen would be, which is around the lamp that's mirrored.
-pub fn is_chance(normal: Normal, samples: [Sample]) -> Bool {
+fn is_chance(normal: Normal, samples: [Sample]) -> Bool {
   agreeing = agreeing_count(normal, samples)
   if agreeing * 2 > samples.size { return false }
 
@@ -71,6 +76,24 @@ pub fn is_chance(normal: Normal, samples: [Sample]) -> Bool {
   amid_sheen * 3 > agreeing
 }
 
+// Whether a majority may only be high lamps that share a sheen. They stand close together, so they
+// agree on some steep, bright normal, by which other samples are too dark. Low lamps say more about
+// a slope, so in that case the majority also needs two fifths of all the lamps' leverage.
+fn leans_on_high_lamps(normal: Normal, samples: [Sample]) -> Bool {
+  if not samples.any(sample => is_too_dark(normal, sample)) { return false }
+
+  var kept = 0.0, total = 0.0
+  for sample in samples {
+    total += leverage(sample.light)
+    if agrees(normal, sample) { kept += leverage(sample.light) }
+  }
+
+  5.0 * kept < 2.0 * total and agreeing_count(normal, samples) * 2 > samples.size
+}
+
+// The square of how far to the side a light is. One that's overhead says nothing about a slope.
+fn leverage(light: GridDirection) -> F64 { F64(light.x * light.x + light.y * light.y) }
+
 // This grows as a light nears the direction that the surface would mirror into the camera.
 fn nearness_to_mirror(normal: Normal, light: GridDirection) -> F32 {
   Normal { x, y, z } = normal
@@ -80,7 +103,7 @@ fn nearness_to_mirror(normal: Normal, light: GridDirection) -> F32 {
 // Whether another slope explains as many samples as this normal does, where there are up to six, or
 // just four of seven agree. Any three fit some normal, so that few are weak evidence: shadows on
 // one side of the lamps can look just like glints on the other.
-pub fn has_rival(normal: Normal, samples: [Sample]) -> Bool {
+fn has_rival(normal: Normal, samples: [Sample]) -> Bool {
   if samples.size > 7 { return false }
 
   agreeing = agreeing_count(normal, samples)

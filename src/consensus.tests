@@ -39,6 +39,26 @@ test convinces {
   7, 7, 3  => true
 }
 
+// Whether a flat normal leans on the lamps that agree with it, which are 60 degrees up. The others
+// are on the horizon, and so have four times the leverage.
+fn leans(agreeing: Size, too_bright: Size, too_dark: Size) -> Bool {
+  (high, low) =
+    (GridDirection { x: 3000, y: 4000, z: 8660 }, GridDirection { x: 0, y: 10_000, z: 0 })
+  samples = List.filled(agreeing, Sample { ..off_by(0.0), light: high })
+    + List.filled(too_bright, Sample { ..off_by(2.0), light: low })
+    + List.filled(too_dark, Sample { ..off_by(-2.0), light: low })
+  leans_on_high_lamps(flat, samples)
+}
+
+test leans {
+  8, 0, 3 => false
+  7, 0, 3 => true
+  7, 2, 1 => true
+  // Glints alone cast no doubt, and a minority has rules of its own.
+  7, 3, 0 => false
+  7, 6, 1 => false
+}
+
 // Whether a flat normal has a rival that leans to the side by some degrees. Two samples fit both,
 // and each of the others fits only the flat one, only the leaning one, or neither.
 fn is_rivaled(degrees: F64, flat_count: Size, leaning_count: Size, stray_count: Size) -> Bool {

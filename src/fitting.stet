@@ -64,7 +64,7 @@ pub fn fit(edit samples: List<Sample>, plane: Plane = Plane.empty()) -> Facet? {
 
   refined = refined_suggestion(samples)
   if not consensus.is_convincing(refined, samples) { return none }
-  if consensus.is_chance(refined, samples) or consensus.has_rival(refined, samples) { return none }
+  if consensus.is_in_doubt(refined, samples) { return none }
 
   samples.retain(sample => consensus.agrees(refined, sample))
   if find_clear_trio(samples, plane) is none { return none }
@@ -93,8 +93,7 @@ spec fn is_settled(samples: [Sample]) -> Bool {
   kept = agreeing_samples(samples)
   samples.size >= 3
     and consensus.is_convincing(refined_suggestion(samples), samples)
-    and not consensus.is_chance(refined_suggestion(samples), samples)
-    and not consensus.has_rival(refined_suggestion(samples), samples)
+    and not consensus.is_in_doubt(refined_suggestion(samples), samples)
     and has_clear_trio(kept)
     and every spared in 0..kept.size { has_trio_without(kept, spared) }
 }
