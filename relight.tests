@@ -383,6 +383,13 @@ test "high lamps that share a sheen don't outvote the low ones" {
   expect pixel == :unknown or is_gray_slope(pixel, 0.1, 0.3)
 }
 
+test "in a pit, a minority of shadows doesn't outvote the clean photographs" {
+  shadow = each(u8(20), u8(21), u8(25))
+  clean: List<u8> = [151, 153, 158, 165, 172, 178, 182, 183, 182, 178, 172, 165, 158, 153]
+  pixel = fit_grays(ring(10, 20.0) + ring(14, 55.0), List.filled(10, shadow) + clean).pixel(0, 0)
+  expect is_gray_slope(pixel, 0.3, 0.5) or (shadow > 20 and pixel == :unknown)
+}
+
 const white = Color { red: 1.0, green: 1.0, blue: 1.0 }
 const marker = Levels { red: 1, green: 2, blue: 3 }
 const untouched = u8(0xA5)

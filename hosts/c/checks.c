@@ -63,6 +63,7 @@ static double degrees_between(relight_Relief a, relight_Relief b) {
 typedef struct {
   double degrees, color;  // The mean errors of the known pixels.
   double unknown, wrong;  // The shares of the metal that are unknown, and over 10 degrees off.
+  int dark_count;         // How many pixels get under a quarter of their true red.
 } Errors;
 
 // Photographs and fits the coin, and compares the surface with the truth.
@@ -74,6 +75,7 @@ static Errors errors_under(const Coin *coin, const char *name, Rig rig) {
   photos_free(photos, count);
   free((void *)room.pixels.data);
 
+  int dark_count = 0;
   double cloth = 0, known = 0, unknown = 0, wrong = 0, degrees = 0, color_error = 0;
   for (int at = 0; at < size * size; at++) {
     relight_Pixel pixel = relight_Surface_pixel(&surface, at % size, at / size);
@@ -85,7 +87,7 @@ static Errors errors_under(const Coin *coin, const char *name, Rig rig) {
     } else {
       relight_Color found = pixel.known.color, truth = coin->relief[at].color;
       double error = degrees_between(pixel.known, coin->relief[at]);
-      known++, degrees += error, wrong += error > 10;
+      known++, degrees += error, wrong += error > 10, dark_count += found.red < truth.red / 4;
       color_error += fabs(found.red - truth.red) + fabs(found.green - truth.green) + fabs(found.blue - truth.blue);
     }
   }
@@ -94,9 +96,9 @@ static Errors errors_under(const Coin *coin, const char *name, Rig rig) {
   relight_drop_Surface(&surface);
 
   double metal = known + unknown;
-  Errors errors = {degrees / known, color_error / known / 3, unknown / metal, wrong / metal};
-  printf("%s, %d photographs, room light %.2f: mean error %.2f degrees, %.2f%% unknown, %.3f%% wrong, color error %.4f\n",
-         name, count, coin->room_light, errors.degrees, 100 * errors.unknown, 100 * errors.wrong, errors.color);
+  Errors errors = {degrees / known, color_error / known / 3, unknown / metal, wrong / metal, dark_count};
+  printf("%s, %d photographs, room light %.2f: mean error %.2f degrees, %.2f%% unknown, %.3f%% wrong, color error %.4f, %d dark\n",
+         name, count, coin->room_light, errors.degrees, 100 * errors.unknown, 100 * errors.wrong, errors.color, dark_count);
   return errors;
 }
 
@@ -120,6 +122,9 @@ static void check_awkward_rigs(void) {
   CHECK(errors_under(&satin, "satin, dome", dome_of(24)).unknown <= 0.005);
   CHECK(errors_under(&satin, "satin, dome and high spiral", with_spiral(dome_of(24), 24, 70, 85)).wrong < 0.15);
   CHECK(errors_under(&satin, "satin, dome and high ring", with_ring(dome_of(12), 12, 80)).wrong < 0.15);
+
+  Errors low = errors_under(&coin, "low rings", with_ring(with_ring(with_ring(NO_LAMPS, 12, 10), 8, 35), 4, 60));
+  CHECK(low.unknown <= 0.01 && low.dark_count <= 20);
   coin_free(&coin);
 }
 
