@@ -117,6 +117,38 @@ test "a long run of shadows is discarded wherever it is in a large stack" {
   expect is_bronze_at(fitted(spoiled_samples(dome(count), spoiled, 0.3)), 0.1, 0.2)
 }
 
+test "shadows in under half of the samples never give a dark spot" (seed: u32) {
+  var rng = random.new(seed)
+  for _ in 0..20 {
+    count = rng.between(12, 48)
+    shadowed = rng.between(1, (count - 1) / 2)
+    (low, high) = (10.0 + 15.0 * rng.float(), 45.0 + 20.0 * rng.float())
+    lamps = if rng.chance(0.5) {
+      dome(count)
+    } else {
+      ring(shadowed, low) + ring(count - shadowed, high)
+    }
+
+    // A shadow has the same stray light under each lamp, or else it lets some of the lamp's
+    // through.
+    (slope_x, slope_y) = (F32(0.6 * rng.float() - 0.3), F32(0.6 * rng.float() - 0.3))
+    (stray, share) = if rng.chance(0.5) {
+      (0.02 + 0.04 * rng.float(), 0.0)
+    } else {
+      (0.0, 0.1 + 0.3 * rng.float())
+    }
+
+    var samples = List<Sample>()
+    for i, lamp in lamps {
+      lit = shading(slope_x, slope_y, lamp)
+      light = if i < shadowed { F32(stray) + F32(share) * lit } else { lit }
+      if light > 0.015 { samples.push(sample_of(lamp, scaled(bronze, light))) }
+    }
+
+    if fitted(samples) is some(facet) { expect facet.color.red > bronze.red / 2.0 }
+  }
+}
+
 test "a glint from one of the few lamps that stand beside an arc is discarded" {
   aside = [lamp_at(1.5, 40.0), lamp_at(1.5, 55.0), lamp_at(-1.5, 40.0), lamp_at(-1.5, 55.0)]
   lamps = arc(24) + aside
