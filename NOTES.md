@@ -46,6 +46,9 @@ Fitting and light:
   they're at least six and more than twice as many as those that are too dark, as under a sheen. Two
   thirds of them then have to be further from the mirrored lamp than the bright ones are on average.
   Pure noise still passes by chance, in about 2% of pixels with 12 photographs and 0.2% with 24.
+- A sheen isn't assumed if the samples beneath it may be shadows. The pixel is unknown if as many
+  others have over twice the light that those predict, and over two thirds as many agree on a slope
+  of their own.
 - If more than half agree but some sample is too dark, those that agree also need two fifths of the
   lamps' leverage, or the pixel is unknown. A lamp's leverage is the squared cosine of its height.
 - If five or six samples disagree, or just four of seven agree, the pixel is unknown when a slope

@@ -51,7 +51,10 @@ pub fn is_convincing(normal: Normal, samples: [Sample]) -> Bool {
 
 // Whether something other than the true surface could have made these samples agree with a normal.
 pub fn is_in_doubt(normal: Normal, samples: [Sample]) -> Bool {
-  is_chance(normal, samples) or leans_on_high_lamps(normal, samples) or has_rival(normal, samples)
+  is_chance(normal, samples)
+    or is_outshone(normal, samples)
+    or leans_on_high_lamps(normal, samples)
+    or has_rival(normal, samples)
 }
 
 // Whether those that agree with a normal are just the darkest of some noise. They are if they lack
@@ -74,6 +77,25 @@ fn is_chance(normal: Normal, samples: [Sample]) -> Bool {
   })
 
   amid_sheen * 3 > agreeing
+}
+
+// Whether those that agree with a normal may only be shadows, which make clean samples look like a
+// sheen. They may if as many others are over twice as bright as it predicts, and nearly as many of
+// those agree on a normal of their own. A sheen is seldom so bright, so that search is seldom made.
+fn is_outshone(normal: Normal, samples: [Sample]) -> Bool {
+  agreeing = agreeing_count(normal, samples)
+  if agreeing * 2 > samples.size { return false }
+
+  bright = samples.filter(sample => is_twice_as_bright(normal, sample))
+  if bright.size < max(agreeing, 3) { return false }
+
+  // A few of the clean samples may have glints, so over two thirds as many will do.
+  agreeing_count(refined_suggestion(bright), bright) * 3 > agreeing * 2
+}
+
+fn is_twice_as_bright(normal: Normal, sample: Sample) -> Bool {
+  excess = -misfit(sample.equation, normal.x, normal.y, normal.z)
+  excess > 1.0 and 2.0 * excess > sample.equation[3]
 }
 
 // Whether a majority may only be high lamps that share a sheen. They stand close together, so they
@@ -158,8 +180,16 @@ spec fn is_among(trio: Trio, count: Int) -> Bool {
 
 data Candidate { trio: Trio, normal: Normal, cost: F32 }
 
+// A suggestion carries the noise of its three samples, so it's refined before it judges the rest.
+pub fn refined_suggestion(samples: [Sample]) -> Normal {
+  require samples.size >= 3
+
+  suggested = best_suggestion(samples)
+  least_squares.solve(samples, sample => agrees(suggested, sample))
+}
+
 // Returns the normal with the lowest cost, among those that the trios suggest.
-pub simd fn best_suggestion(samples: [Sample]) -> Normal {
+simd fn best_suggestion(samples: [Sample]) -> Normal {
   require samples.size >= 3
 
   count = samples.size

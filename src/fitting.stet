@@ -62,7 +62,7 @@ pub fn fit(edit samples: List<Sample>, plane: Plane = Plane.empty()) -> Facet? {
   overall = best_fit(samples)
   if samples.all(sample => consensus.agrees(overall, sample)) { return facet_for(overall, samples) }
 
-  refined = refined_suggestion(samples)
+  refined = consensus.refined_suggestion(samples)
   if not consensus.is_convincing(refined, samples) { return none }
   if consensus.is_in_doubt(refined, samples) { return none }
 
@@ -74,17 +74,9 @@ pub fn fit(edit samples: List<Sample>, plane: Plane = Plane.empty()) -> Facet? {
 
 inline fn best_fit(samples: [Sample]) -> Normal { least_squares.solve(samples, _ => true) }
 
-// A suggestion carries the noise of its three samples, so it's refined before it judges the rest.
-fn refined_suggestion(samples: [Sample]) -> Normal {
-  require samples.size >= 3
-
-  suggested = consensus.best_suggestion(samples)
-  least_squares.solve(samples, sample => consensus.agrees(suggested, sample))
-}
-
 spec fn agreeing_samples(samples: [Sample]) -> [Sample] {
   if samples.size < 3 { return [] }
-  normal = refined_suggestion(samples)
+  normal = consensus.refined_suggestion(samples)
   samples.filter(sample => consensus.agrees(normal, sample))
 }
 
@@ -92,8 +84,8 @@ spec fn agreeing_samples(samples: [Sample]) -> [Sample] {
 spec fn is_settled(samples: [Sample]) -> Bool {
   kept = agreeing_samples(samples)
   samples.size >= 3
-    and consensus.is_convincing(refined_suggestion(samples), samples)
-    and not consensus.is_in_doubt(refined_suggestion(samples), samples)
+    and consensus.is_convincing(consensus.refined_suggestion(samples), samples)
+    and not consensus.is_in_doubt(consensus.refined_suggestion(samples), samples)
     and has_clear_trio(kept)
     and every spared in 0..kept.size { has_trio_without(kept, spared) }
 }

@@ -149,6 +149,20 @@ test "shadows in under half of the samples never give a dark spot" (seed: u32) {
   }
 }
 
+test "shadows don't win because a few of the clean samples have glints" {
+  lamps = ring(11, 15.0) + ring(13, 55.0)
+  glint_count = each(0..=5)
+  found = fitted(List.filled_by(24, i => {
+    glint = if i < 11 + glint_count { F32(i % 3 + 1) / 3.0 } else { 0.0 }
+    sample_of(
+      lamps[i],
+      scaled(bronze, if i < 11 { 0.03 } else { shading(0.1, 0.2, lamps[i]) + glint }),
+    )
+  }))
+
+  expect found is none or is_bronze_at(found, 0.1, 0.2)
+}
+
 test "a glint from one of the few lamps that stand beside an arc is discarded" {
   aside = [lamp_at(1.5, 40.0), lamp_at(1.5, 55.0), lamp_at(-1.5, 40.0), lamp_at(-1.5, 55.0)]
   lamps = arc(24) + aside
