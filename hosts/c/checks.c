@@ -125,6 +125,11 @@ static void check_awkward_rigs(void) {
 
   Errors low = errors_under(&coin, "low rings", with_ring(with_ring(with_ring(NO_LAMPS, 12, 10), 8, 35), 4, 60));
   CHECK(low.unknown <= 0.01 && low.dark_count <= 20);
+
+  CHECK(errors_under(&coin, "arc, wobble 1.3", with_arc(NO_LAMPS, 48, 1.3f)).wrong < 0.01);
+  CHECK(errors_under(&coin, "arc, wobble 2", with_arc(NO_LAMPS, 48, 2)).wrong < 0.01);
+  Errors wide = errors_under(&coin, "arc, wobble 8", with_arc(NO_LAMPS, 48, 8));
+  CHECK(wide.unknown <= 0.01 && wide.wrong < 0.001);
   coin_free(&coin);
 }
 

@@ -139,6 +139,14 @@ Rig with_ring(Rig rig, int count, float height) {
   return rig;
 }
 
+Rig with_arc(Rig rig, int count, float wobble) {
+  for (int i = 0; i < count; i++) {
+    float along = (17 + 148.8f * i / count) * PI / 180, aside = wobble * sinf(i * i) * PI / 180;
+    add_lamp(&rig, (relight_Direction){cosf(along) * cosf(aside), sinf(aside), sinf(along) * cosf(aside)});
+  }
+  return rig;
+}
+
 Rig dome_of(int count) { return with_spiral(NO_LAMPS, count, 15, 70); }
 
 relight_Photo *coin_photograph_under(const Coin *coin, const Rig *rig) {

@@ -28,6 +28,8 @@ relight_Direction lamp_at(float turn, float degrees_up);
 #define NO_LAMPS ((Rig){0})
 Rig with_spiral(Rig rig, int count, float lowest, float highest);
 Rig with_ring(Rig rig, int count, float height);
+// A lamp that's moved over the coin by hand, up to `wobble` degrees out of one plane.
+Rig with_arc(Rig rig, int count, float wobble);
 
 // The usual rig, which is a spiral from 15 to 70 degrees.
 Rig dome_of(int count);
