@@ -64,6 +64,35 @@ test "lamps along one arc aren't enough, even if they wobble, until one more sta
   expect is_bronze_at(fitted(bronze_samples(lamps, 0.1, 0.2)), 0.1, 0.2)
 }
 
+test "noise rarely bends the relief under an arc of lamps, however much it wobbles" {
+  (count, wobble) = (each(4, 8, 16, 48), F64(each(1..=24)) / 2.0)
+  var rng = random.new(count), bent_count = 0
+  for _ in 0..200 {
+    (turn, slope_x, slope_y) = (6.3 * rng.float(), F32(0.2 * rng.normal()), F32(0.2 * rng.normal()))
+    lamps = arc(count).map(lamp => {
+      aside = (wobble * (2.0 * rng.float() - 1.0)).to_radians().tan()
+      (x, y) = (
+        F64(lamp.x) * turn.cos() - aside * turn.sin(),
+        F64(lamp.x) * turn.sin() + aside * turn.cos(),
+      )
+      Direction { x: F32(x), y: F32(y), z: lamp.z }
+    })
+
+    // Each sample is up to two levels off.
+    samples = lamps.filter(lamp => shading(slope_x, slope_y, lamp) > 0.02).map(lamp => {
+      color = scaled(bronze, shading(slope_x, slope_y, lamp))
+      noise = (4.0 * rng.float() - 2.0) / studio.exact_level(F64(color.green))
+      sample_of(lamp, scaled(color, F32((1.0 + noise).pow(2.0))))
+    })
+
+    if fitted(samples) is some(facet) and degrees_off(facet, slope_x, slope_y) > 10.0 {
+      bent_count += 1
+    }
+  }
+
+  expect bent_count <= 2
+}
+
 test "samples that describe the back of a surface leave the pixel unknown" {
   lamps =
     [(F32(0.0), F32(0.1)), (0.3, 0.5), (-0.3, 0.5)].map(((y, z)) => Direction { x: 1.0, y, z })
