@@ -13,6 +13,9 @@ compile exhibit
 dist/exhibit > dist/coin.ppm
 test "$(wc -c < dist/coin.ppm)" -eq $((16 + 2048 * 512 * 3))
 
+compile arcs
+dist/arcs 160
+
 compile checks
 dist/checks
 
