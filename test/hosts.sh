@@ -14,7 +14,7 @@ dist/exhibit > dist/coin.ppm
 test "$(wc -c < dist/coin.ppm)" -eq $((16 + 2048 * 512 * 3))
 
 compile arcs
-dist/arcs 160
+dist/arcs 128
 
 compile checks
 dist/checks

@@ -38,8 +38,18 @@ int main(int argc, char **argv) {
 
   Coin coin = coin_strike(size);
   relight_Photo *dome_photos = coin_photograph(&coin, LAMP_COUNT);
-  double worst = times_as_long(&coin, with_arc(NO_LAMPS, LAMP_COUNT, 1.3f), dome_photos);
-  printf("wobble 1.3: %.1f times as long as a dome\n", worst);
+  const float wobbles[] = {0, 1, 1.3f, 1.5f, 2, 2.5f, 3, 3.5f, 4, 4.5f, 5, 6, 8, 12};
+  double worst = 0;
+  for (size_t i = 0; i < sizeof wobbles / sizeof *wobbles; i++) {
+    Rig arc = with_arc(NO_LAMPS, LAMP_COUNT, wobbles[i]);
+    double alone = times_as_long(&coin, arc, dome_photos);
+
+    // With a lamp beside the arc, the fit also has to ask whether the arc would do without it.
+    arc.lamps[LAMP_COUNT - 1] = lamp_at(1.5f, 40);
+    double beside = times_as_long(&coin, arc, dome_photos);
+    printf("wobble %.1f: %.1f times as long as a dome, or %.1f with a lamp beside it\n", wobbles[i], alone, beside);
+    worst = fmax(worst, fmax(alone, beside));
+  }
   photos_free(dome_photos, LAMP_COUNT);
   coin_free(&coin);
   return worst <= 3 ? 0 : 1;
