@@ -27,7 +27,11 @@ Fitting and light:
   levels above the shadow threshold, and the photograph is at least 5 levels above any room picture.
   Fainter usable samples still take part in the fit. A sample that's discarded isn't one of the three.
 - Three directions count as independent when, at length 1, they span a box with a volume of at least
-  0.05. Two lamps at right angles then need a third about 3° out of their plane.
+  0.05.
+- Wherever three independent lights are needed, the lamps that they're picked from also have to be
+  spread out. At length 1, the squares of their distances from any plane through the coin have to add
+  up to over 0.06. For the three that are clearly lit, only clearly lit samples count toward that.
+  Two lamps at right angles then need a third about 20° out of their plane.
 - A pixel is also unknown when its samples contradict each other and nothing shows which are right,
   or when they describe a surface that faces away from the camera.
 - Three lights are enough, so a pixel is known even if its slope rests on a sample that no other

@@ -5,6 +5,7 @@ import ./direction { Direction, are_independent }
 import ./least_squares { Normal }
 import ./plane { Plane }
 import ./repeats
+import ./spread
 import ./srgb { Color }
 import ./stack { Sample }
 
@@ -30,11 +31,11 @@ const min_brightness = 1e-5
 pub fn fit(edit samples: List<Sample>, plane: Plane = Plane.empty()) -> Facet? {
   // Samples vouch for each other here, which only means something if their lamps differ.
   proved require repeats.has_each_lamp_once(samples)
-  claim if result is not none { has_clear_trio(old samples) and has_clear_trio(samples) }
+  claim if result is not none { is_lit_enough(old samples) and is_lit_enough(samples) }
   claim if result is some(facet) { facet.is_visible() }
 
   // Samples that all agree are all used, and give a facet unless it's edge on or faces away.
-  claim if has_clear_trio(old samples) and all_agree(old samples) {
+  claim if is_lit_enough(old samples) and all_agree(old samples) {
     identical(samples, old samples) and identical(result, facet_for(best_fit(samples), samples))
   }
 
@@ -45,11 +46,12 @@ pub fn fit(edit samples: List<Sample>, plane: Plane = Plane.empty()) -> Facet? {
   claim if result is not none and not all_agree(old samples) {
     (consensus.is_majority(samples.size, (old samples).size)
         or consensus.is_under_sheen(samples.size, (old samples).size, too_dark: 0))
+      and spread.can_spare_any(samples)
       and every spared in 0..samples.size { has_trio_without(samples, spared) }
   }
 
   // Such a pixel is fitted just when the samples that agree pass each rule, and it keeps them all.
-  claim if has_clear_trio(old samples) and not all_agree(old samples) {
+  claim if is_lit_enough(old samples) and not all_agree(old samples) {
     if is_settled(old samples) {
       identical(samples, agreeing_samples(old samples))
         and identical(result, facet_for(best_fit(samples), samples))
@@ -58,7 +60,7 @@ pub fn fit(edit samples: List<Sample>, plane: Plane = Plane.empty()) -> Facet? {
     }
   }
 
-  if find_clear_trio(samples, plane) is none { return none }
+  if not can_fix_slope(samples, plane) { return none }
   overall = best_fit(samples)
   if samples.all(sample => consensus.agrees(overall, sample)) { return facet_for(overall, samples) }
 
@@ -67,8 +69,8 @@ pub fn fit(edit samples: List<Sample>, plane: Plane = Plane.empty()) -> Facet? {
   if consensus.is_in_doubt(refined, samples) { return none }
 
   samples.retain(sample => consensus.agrees(refined, sample))
-  if find_clear_trio(samples, plane) is none { return none }
-  if not confirm_each_other(samples, plane) { return none }
+  if not can_fix_slope(samples, plane) { return none }
+  if not (spread.can_spare_any(samples) and confirm_each_other(samples, plane)) { return none }
   facet_for(best_fit(samples), samples)
 }
 
@@ -86,7 +88,8 @@ spec fn is_settled(samples: [Sample]) -> Bool {
   samples.size >= 3
     and consensus.is_convincing(consensus.refined_suggestion(samples), samples)
     and not consensus.is_in_doubt(consensus.refined_suggestion(samples), samples)
-    and has_clear_trio(kept)
+    and is_lit_enough(kept)
+    and spread.can_spare_any(kept)
     and every spared in 0..kept.size { has_trio_without(kept, spared) }
 }
 
@@ -105,8 +108,12 @@ pub fn fitted(samples: [Sample]) -> Facet? {
   fit(edit kept)
 }
 
+spec fn is_lit_enough(samples: [Sample]) -> Bool {
+  spread.is_wide(samples) and has_clear_trio(samples)
+}
+
 // Whether three samples are clearly lit, and have independent lights.
-pub spec fn has_clear_trio(samples: [Sample]) -> Bool {
+spec fn has_clear_trio(samples: [Sample]) -> Bool {
   any i in 0..samples.size {
     any j in i + 1..samples.size {
       any k in j + 1..samples.size {
@@ -143,13 +150,14 @@ fn confirm_each_other(samples: [Sample], plane: Plane) -> Bool {
   trio.all(member => find_trio(samples, plane, at => at != member) is not none)
 }
 
-fn find_clear_trio(samples: [Sample], plane: Plane) -> [Size; 3]? {
-  claim (result is not none) == has_clear_trio(samples)
+fn can_fix_slope(samples: [Sample], plane: Plane) -> Bool {
+  claim result == is_lit_enough(samples)
 
-  find_trio(samples, plane, at => samples[at].is_clear)
+  spread.is_wide(samples) and find_trio(samples, plane, at => samples[at].is_clear) is not none
 }
 
-// Returns three of the included positions, whose samples have independent lights.
+// Returns three of the included positions, whose samples have independent lights. It may try every
+// trio if the lamps are near one plane, so check their spread first.
 inline fn find_trio(
   samples: [Sample],
   plane: Plane,

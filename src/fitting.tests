@@ -28,9 +28,13 @@ fn is_bronze_at(found: Facet?, slope_x: F32, slope_y: F32) -> Bool {
 
 test "clean samples give the true slope and color" (x: Tenths, y: Tenths) {
   (slope_x, slope_y) = (F32(x) / 10.0, F32(y) / 10.0)
-  for lamps in [ring(3, 45.0), ring(3, 81.0), ring(4, 45.0), ring(12, 20.0), dome(100)] {
+  for lamps in [ring(3, 45.0), ring(3, 78.0), ring(4, 45.0), ring(12, 20.0), dome(100)] {
     expect is_bronze_at(fitted(bronze_samples(lamps, slope_x, slope_y)), slope_x, slope_y)
   }
+}
+
+test "three lamps that are 9 degrees from the camera are too near one plane" {
+  expect fitted(bronze_samples(ring(3, 81.0), 0.1, 0.2)) is none
 }
 
 test "a wall is known up to a tilt of about 89 degrees" {
