@@ -210,7 +210,7 @@ fn fit_row(stack: Stack, y: Size) -> Row {
 
     stack.read_samples(x, y, edit samples)
     if stack.has_repeats { repeats.discard(edit samples) }
-    facets.push(fitting.fit(edit samples, stack.plane))
+    facets.push(fitting.fit(edit samples))
   }
 
   Row.of(facets)

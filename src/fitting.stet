@@ -3,7 +3,6 @@
 import ./consensus
 import ./direction { Direction, are_independent }
 import ./least_squares { Normal }
-import ./plane { Plane }
 import ./repeats
 import ./spread
 import ./srgb { Color }
@@ -27,8 +26,8 @@ const min_normal_z = 0.02
 const min_brightness = 1e-5
 
 // Returns the facet that the samples show, or none if the pixel is unknown. It discards the samples
-// that the others contradict. The plane only saves time.
-pub fn fit(edit samples: List<Sample>, plane: Plane = Plane.empty()) -> Facet? {
+// that the others contradict.
+pub fn fit(edit samples: List<Sample>) -> Facet? {
   // Samples vouch for each other here, which only means something if their lamps differ.
   proved require repeats.has_each_lamp_once(samples)
   claim if result is not none { is_lit_enough(old samples) and is_lit_enough(samples) }
@@ -60,7 +59,7 @@ pub fn fit(edit samples: List<Sample>, plane: Plane = Plane.empty()) -> Facet? {
     }
   }
 
-  if not can_fix_slope(samples, plane) { return none }
+  if not can_fix_slope(samples) { return none }
   overall = best_fit(samples)
   if samples.all(sample => consensus.agrees(overall, sample)) { return facet_for(overall, samples) }
 
@@ -69,8 +68,8 @@ pub fn fit(edit samples: List<Sample>, plane: Plane = Plane.empty()) -> Facet? {
   if consensus.is_in_doubt(refined, samples) { return none }
 
   samples.retain(sample => consensus.agrees(refined, sample))
-  if not can_fix_slope(samples, plane) { return none }
-  if not (spread.can_spare_any(samples) and confirm_each_other(samples, plane)) { return none }
+  if not can_fix_slope(samples) { return none }
+  if not (spread.can_spare_any(samples) and confirm_each_other(samples)) { return none }
   facet_for(best_fit(samples), samples)
 }
 
@@ -142,27 +141,30 @@ spec fn has_trio_without(samples: [Sample], spared: Int) -> Bool {
 
 // Whether three independent lights are left whichever sample is taken away. A sample that's needed
 // for that is fitted exactly, so it would seem to agree even if it were the glint.
-fn confirm_each_other(samples: [Sample], plane: Plane) -> Bool {
+fn confirm_each_other(samples: [Sample]) -> Bool {
   claim result
     == (samples.size > 0 and every spared in 0..samples.size { has_trio_without(samples, spared) })
 
-  trio = find_trio(samples, plane, _ => true) else return false
-  trio.all(member => find_trio(samples, plane, at => at != member) is not none)
+  trio = find_trio(samples, _ => true) else return false
+  for member in trio {
+    if find_trio(samples, at => at != member) is none {
+      prove not has_trio_without(samples, member)
+      return false
+    }
+  }
+
+  true
 }
 
-fn can_fix_slope(samples: [Sample], plane: Plane) -> Bool {
+fn can_fix_slope(samples: [Sample]) -> Bool {
   claim result == is_lit_enough(samples)
 
-  spread.is_wide(samples) and find_trio(samples, plane, at => samples[at].is_clear) is not none
+  spread.is_wide(samples) and find_trio(samples, at => samples[at].is_clear) is not none
 }
 
 // Returns three of the included positions, whose samples have independent lights. It may try every
 // trio if the lamps are near one plane, so check their spread first.
-inline fn find_trio(
-  samples: [Sample],
-  plane: Plane,
-  is_included: pure fn(Size) -> Bool,
-) -> [Size; 3]? {
+inline fn find_trio(samples: [Sample], is_included: pure fn(Size) -> Bool) -> [Size; 3]? {
   claim if result is none {
     every i in 0..samples.size {
       every j in i + 1..samples.size {
@@ -182,8 +184,6 @@ inline fn find_trio(
       and are_independent(samples[i].light, samples[j].light, samples[k].light)
   }
 
-  if are_in_plane(samples, plane, is_included) { return none }
-
   for i in 0..samples.size {
     if not is_included(i) { continue }
     for j in i + 1..samples.size {
@@ -198,18 +198,6 @@ inline fn find_trio(
   }
 
   none
-}
-
-inline fn are_in_plane(
-  samples: [Sample],
-  plane: Plane,
-  is_included: pure fn(Size) -> Bool,
-) -> Bool {
-  for at, sample in samples {
-    if is_included(at) and not plane.lights.has(sample.light) { return false }
-  }
-
-  true
 }
 
 fn facet_for(normal: Normal, samples: [Sample]) -> Facet? {

@@ -2,7 +2,6 @@
 
 import ./direction { Direction, GridDirection }
 import ./picture { BadLayout, Layout }
-import ./plane { Plane }
 import ./repeats { are_one_lamp, has_each_lamp_once }
 import ./srgb { Color }
 
@@ -274,7 +273,6 @@ pub type Stack {
   pub readonly thresholds: Thresholds,
   pub readonly width: Size,
   pub readonly height: Size,
-  pub readonly plane: Plane,
   // Whether some lamp was used for more than one photograph.
   pub readonly has_repeats: Bool,
 }
@@ -324,8 +322,7 @@ pub fn Stack.new(photos: [Photo], room: RoomPicture?, thresholds: Thresholds) ->
     fail :bad_room(problem)
   }
 
-  plane = Plane.among(lights.map(light => light.on_grid))
-  Stack { photos, lights, room, thresholds, width, height, plane, has_repeats: has_repeats(lights) }
+  Stack { photos, lights, room, thresholds, width, height, has_repeats: has_repeats(lights) }
 }
 
 fn has_repeats(lights: [Light]) -> Bool {
