@@ -51,18 +51,19 @@ pub fn is_convincing(normal: Normal, samples: [Sample]) -> Bool {
 
 // Whether something other than the true surface could have made these samples agree with a normal.
 pub fn is_in_doubt(normal: Normal, samples: [Sample]) -> Bool {
-  is_chance(normal, samples)
-    or is_outshone(normal, samples)
-    or leans_on_high_lamps(normal, samples)
-    or has_rival(normal, samples)
+  if has_rival(normal, samples) { return true }
+
+  agreeing = agreeing_count(normal, samples)
+  if agreeing * 2 > samples.size {
+    leans_on_high_lamps(normal, samples)
+  } else {
+    is_chance(normal, samples, agreeing) or is_outshone(normal, samples, agreeing)
+  }
 }
 
-// Whether those that agree with a normal are just the darkest of some noise. They are if they lack
-// a majority and aren't clear of where a sheen would be, which is around the lamp that's mirrored.
-fn is_chance(normal: Normal, samples: [Sample]) -> Bool {
-  agreeing = agreeing_count(normal, samples)
-  if agreeing * 2 > samples.size { return false }
-
+// Whether a minority that agrees with a normal is just the darkest of some noise. It is if it isn't
+// clear of where a sheen would be, which is around the lamp that's mirrored.
+fn is_chance(normal: Normal, samples: [Sample], agreeing: Size) -> Bool {
   var total = F32(0), bright_count = F32(0)
   for sample in samples {
     if not agrees(normal, sample) and not is_too_dark(normal, sample) {
@@ -79,13 +80,10 @@ fn is_chance(normal: Normal, samples: [Sample]) -> Bool {
   amid_sheen * 3 > agreeing
 }
 
-// Whether those that agree with a normal may only be shadows, which make clean samples look like a
-// sheen. They may if as many others are over twice as bright as it predicts, and nearly as many of
-// those agree on a normal of their own. A sheen is seldom so bright, so that search is seldom made.
-fn is_outshone(normal: Normal, samples: [Sample]) -> Bool {
-  agreeing = agreeing_count(normal, samples)
-  if agreeing * 2 > samples.size { return false }
-
+// Whether a minority may only be shadows, which make the clean samples look like a sheen. It may if
+// as many others are over twice as bright as its normal predicts, and nearly as many of those agree
+// on a normal of their own. A sheen is seldom so bright, so that search is seldom made.
+fn is_outshone(normal: Normal, samples: [Sample], agreeing: Size) -> Bool {
   bright = samples.filter(sample => is_twice_as_bright(normal, sample))
   if bright.size < max(agreeing, 3) { return false }
 
@@ -110,7 +108,7 @@ fn leans_on_high_lamps(normal: Normal, samples: [Sample]) -> Bool {
     if agrees(normal, sample) { kept += leverage(sample.light) }
   }
 
-  5.0 * kept < 2.0 * total and agreeing_count(normal, samples) * 2 > samples.size
+  5.0 * kept < 2.0 * total
 }
 
 // The square of how far to the side a light is. One that's overhead says nothing about a slope.

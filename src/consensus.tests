@@ -54,9 +54,8 @@ test leans {
   8, 0, 3 => false
   7, 0, 3 => true
   7, 2, 1 => true
-  // Glints alone cast no doubt, and a minority has rules of its own.
+  // Glints alone cast no doubt.
   7, 3, 0 => false
-  7, 6, 1 => false
 }
 
 // Whether a flat normal has a rival that leans to the side by some degrees. Two samples fit both,

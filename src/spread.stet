@@ -14,14 +14,22 @@ const min_spread = F64(grid_steps * grid_steps * 6 / 100)
 pub fn is_wide(samples: [Sample]) -> Bool {
   var moments = Moments {}
   for sample in samples {
-    if sample.is_clear { moments = moments.plus(sample.light, 1.0) }
+    if not sample.is_clear { continue }
+    moments = moments.plus(sample.light, 1.0)
+
+    // More lamps can only add to the spread, and in a dome the first few are enough.
+    if moments.is_wide() { return true }
   }
 
-  moments.is_wide()
+  false
 }
 
 // Whether the lamps of all the samples are, whichever one is taken away.
 pub fn can_spare_any(samples: [Sample]) -> Bool {
+  // It's quicker to find two halves that would each do alone.
+  half = samples.size / 2
+  if is_wide(samples[..half]) and is_wide(samples[half..]) { return true }
+
   var moments = Moments {}
   for sample in samples { moments = moments.plus(sample.light, 1.0) }
   samples.all(spared => moments.plus(spared.light, -1.0).is_wide())
