@@ -17,6 +17,7 @@ pub data RoomPicture { pixels: [u8], layout: Layout }
 // Says which samples to discard, in a photograph's levels from 0 to 255.
 pub data Thresholds {
   // A sample is a shadow if none of its channels is above this, once the room's light is taken out.
+  // A pixel is unknown unless three of its samples are at least 5 levels above it.
   shadow: u8 = 20,
   // A sample is a glint if one of its channels reaches this, with the room's light still in it. It
   // has to be above `shadow`.
