@@ -320,6 +320,18 @@ test "a room picture isn't one of the photographs, and isn't blamed for them" {
   expect fit_in_room([gray([]), gray([139])], gray([89])) fails :bad_photo(_)
 }
 
+test "a light that points nowhere is refused before a room picture that doesn't fit" {
+  pixels = gray([139])
+  var photos = List<Photo>()
+  for light in [case_lamps[0], Direction { x: 0.0, y: 0.0, z: 0.0 }, case_lamps[2]] {
+    photos.push(Photo { pixels, layout: one_pixel, light })
+  }
+
+  pair = gray([89, 89])
+  room = RoomPicture { pixels: pair, layout: Layout { ..one_pixel, width: 2, stride: 6 } }
+  expect Surface.fit_with_room(photos, room, Thresholds {}) fails :bad_light(1)
+}
+
 // Fits one gray pixel, which has each of these levels under the lamp in the same place.
 fn fit_grays(
   lamps: [Direction],
@@ -369,6 +381,27 @@ test "a faint sample still takes part in the fit" {
   expect is_flat(under_three_lamps([30, 30, 30]))
   expect fit_grays(case_lamps, [30, 30, 30, 24]).pixel(0, 0) is :known(relief)
     and relief.slope_y < -0.1
+}
+
+test "a repeated lamp's first usable sample is the one that counts, even if it's faint" {
+  lamps = case_lamps[..1] + case_lamps[..3]
+  expect fit_grays(lamps, [22, 30, 30, 30]).pixel(0, 0) == :unknown
+  expect is_gray_slope(fit_grays(lamps, [20, 30, 30, 30]).pixel(0, 0), 0.0, 0.02)
+  expect is_gray_slope(fit_grays(lamps, [30, 22, 30, 30]).pixel(0, 0), 0.0, 0.02)
+}
+
+test "a very low ring is too near the table's plane" {
+  expect fit_grays(ring(12, 4.0), [u8(52); 12]).pixel(0, 0) == :unknown
+  expect is_gray_slope(fit_grays(ring(12, 5.0), [u8(59); 12]).pixel(0, 0), 0.0, 0.5)
+}
+
+test "six samples under a sheen are believed until over two thirds as many bright ones agree" {
+  lamps = ring(6, 20.0) + ring(8, 60.0)
+  low = List.filled(6, u8(80))
+  four_agree: List<u8> = [245, 180, 245, 180, 245, 180, 245, 180]
+  five_agree: List<u8> = [245, 245, 245, 180, 245, 180, 245, 180]
+  expect is_gray_slope(fit_grays(lamps, low + four_agree).pixel(0, 0), 0.0, 0.23)
+  expect fit_grays(lamps, low + five_agree).pixel(0, 0) == :unknown
 }
 
 test "high lamps that share a sheen don't outvote the low ones" {
@@ -645,6 +678,23 @@ test "a distant view takes the mean of the known pixels" {
   expect surface.grays_in(view, 2, 1) == [170, u]
   expect surface.pixel_under(view, 2, 1, 0, 0) == Position { x: 1, y: 1 }
   expect surface.pixel_under(view, 2, 1, 1, 0) == Position { x: 3, y: 1 }
+}
+
+test "a wall that's nearly edge on counts in full in a view" {
+  lamps = [
+    Direction { x: -1.0, y: 0.0, z: 1.0 },
+    Direction { x: -1.0, y: 1.0, z: 0.0 },
+    Direction { x: -1.0, y: -1.0, z: 0.0 },
+  ]
+
+  surface = fit_grays(lamps, [164, 160, 160])
+  expect surface.pixel(0, 0) is :known(relief)
+    and degrees_from((0.0, 0.0), relief).is_near(87.0, 0.5)
+    and studio.is_near(relief.color, scaled(white, 0.5), 0.01)
+
+  side = each(1, 3)
+  view = surface.whole_view(side, side, backdrop)
+  expect surface.grays_in(view, side, side).all(level => level is 187 | 188)
 }
 
 test "a view turns clockwise" {
