@@ -1,12 +1,11 @@
-import ./direction { GridDirection }
-import ./studio { bronze }
+import ./direction { Direction }
+import ./studio { overhead, sample_with }
 
 const flat = Normal { x: 0.0, y: 0.0, z: 10.0 }
 
 // A sample that's this many tolerances brighter than `flat` predicts.
-fn off_by(tolerances: F32) -> Sample {
-  light = GridDirection { x: 0, y: 0, z: 10_000 }
-  Sample { light, color: bronze, equation: [0.0, 0.0, 1.0, 10.0 + tolerances], is_clear: true }
+fn off_by(tolerances: F32, lamp: Direction = overhead) -> Sample {
+  sample_with([0.0, 0.0, 1.0, 10.0 + tolerances], lamp)
 }
 
 test "a sample agrees up to one tolerance either way" {
@@ -42,11 +41,10 @@ test convinces {
 // Whether a flat normal leans on the lamps that agree with it, which are 60 degrees up. The others
 // are on the horizon, and so have four times the leverage.
 fn leans(agreeing: Size, too_bright: Size, too_dark: Size) -> Bool {
-  (high, low) =
-    (GridDirection { x: 3000, y: 4000, z: 8660 }, GridDirection { x: 0, y: 10_000, z: 0 })
-  samples = List.filled(agreeing, Sample { ..off_by(0.0), light: high })
-    + List.filled(too_bright, Sample { ..off_by(2.0), light: low })
-    + List.filled(too_dark, Sample { ..off_by(-2.0), light: low })
+  (high, low) = (Direction { x: 0.3, y: 0.4, z: 0.866 }, Direction { x: 0.0, y: 1.0, z: 0.0 })
+  samples = List.filled(agreeing, off_by(0.0, high))
+    + List.filled(too_bright, off_by(2.0, low))
+    + List.filled(too_dark, off_by(-2.0, low))
   leans_on_high_lamps(flat, samples)
 }
 
@@ -71,7 +69,7 @@ fn is_rivaled(degrees: F64, flat_count: Size, leaning_count: Size, stray_count: 
 }
 
 fn fitting_sample(normal: Normal, x: F32, y: F32) -> Sample {
-  Sample { ..off_by(0.0), equation: [x, y, 1.0, x * normal.x + y * normal.y + normal.z] }
+  sample_with([x, y, 1.0, x * normal.x + y * normal.y + normal.z])
 }
 
 test is_rivaled {

@@ -1,18 +1,7 @@
 import random
-import ./stack
-import ./studio { arc, bronze, dome, lamp_at, ring, scaled, shading }
+import ./studio { arc, bronze, dome, lamp_at, ring, sample_of, scaled, shading }
 
 type Tenths = Int where -4 <= it <= 4
-
-fn sample_of(lamp: Direction, color: Color) -> Sample {
-  unit = lamp.unit() else panic("a test's lamp points somewhere")
-  Sample {
-    light: unit.on_grid(),
-    color,
-    equation: stack.equation_for(unit, color, 6),
-    is_clear: true,
-  }
-}
 
 fn bronze_samples(lamps: [Direction], slope_x: F32, slope_y: F32) -> List<Sample> {
   lit = lamps.filter(lamp => shading(slope_x, slope_y, lamp) > 0.02)

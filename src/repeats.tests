@@ -1,12 +1,8 @@
-import ./direction { Direction }
-import ./studio { bronze, scaled }
+import ./studio { bronze, lamp_at, sample_of, scaled }
 
 // A sample from a lamp that leans this many degrees from overhead. Its number marks its color.
 fn leaning(degrees: F64, turn: F64, number: Int) -> Sample {
-  across = degrees.to_radians().sin()
-  (x, y, z) = (across * turn.cos(), across * turn.sin(), degrees.to_radians().cos())
-  light = Direction { x: F32(x), y: F32(y), z: F32(z) }.on_grid()
-  Sample { light, color: scaled(bronze, F32(number)), equation: [0.0; 4], is_clear: true }
+  sample_of(lamp_at(turn, 90.0 - degrees), scaled(bronze, F32(number + 1)))
 }
 
 test "directions within about 3 degrees are one lamp, and its first sample is kept" {

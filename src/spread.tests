@@ -1,15 +1,8 @@
 import random
 import ./direction { Direction }
-import ./studio { arc, bronze, lamp_at, ring }
+import ./studio { arc, lamp_at, ring, sample_of }
 
-fn samples_from(lamps: [Direction]) -> List<Sample> {
-  lamps.map(lamp => Sample {
-    light: lamp.on_grid(),
-    color: bronze,
-    equation: [0.0; 4],
-    is_clear: true,
-  })
-}
+fn samples_from(lamps: [Direction]) -> List<Sample> { lamps.map(lamp => sample_of(lamp)) }
 
 test "one lamp beside an arc has to be about 14 degrees out, and clearly lit, and can't be spared" {
   expect not is_wide(samples_from(arc(40) + [lamp_at(1.5708, 76.0)]))

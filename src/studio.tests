@@ -1,8 +1,11 @@
-// Lamps and materials for tests, worked out from geometry alone.
+// Lamps, materials and samples for tests. What a lamp shows is worked out from geometry alone.
 
 import math { tau }
 import ./direction { Direction }
 import ./srgb { Color }
+import ./stack { Equation, Sample }
+
+pub const overhead = Direction { x: 0.0, y: 0.0, z: 1.0 }
 
 pub const bronze = Color { red: 0.5, green: 0.3, blue: 0.1 }
 
@@ -49,6 +52,22 @@ pub fn is_near(a: Color, b: Color, tolerance: F32) -> Bool {
   a.red.is_near(b.red, tolerance)
     and a.green.is_near(b.green, tolerance)
     and a.blue.is_near(b.blue, tolerance)
+}
+
+// A clearly lit sample of this light, at the default tolerance.
+pub fn sample_of(lamp: Direction, color: Color = bronze) -> Sample {
+  unit = lamp.unit() else panic("a test's lamp points somewhere")
+  Sample {
+    light: unit.on_grid(),
+    color,
+    equation: stack.equation_for(unit, color, 6),
+    is_clear: true,
+  }
+}
+
+// A sample for tests of the fit's arithmetic, whose equation needn't match its lamp or its color.
+pub fn sample_with(equation: Equation, lamp: Direction = overhead) -> Sample {
+  Sample { ..sample_of(lamp), equation }
 }
 
 // The sRGB curve, each way, with no tables and no rounding.
