@@ -1,11 +1,12 @@
-// Finds the normal that the most samples agree on.
+// Finds the normal that the most samples agree on. Whether to believe it is up to belief.stet.
 //
 // Any three samples suggest a normal, and this tries many trios side by side. Dropping the worst
 // sample again and again would be simpler, but a shadow or a glint usually covers several
 // neighboring lamps, and together they pull a fit so far that a good sample looks the worst.
 
 import random
-import ./direction { GridDirection, are_independent }
+import ./agreement { agrees, misfit }
+import ./direction { are_independent }
 import ./least_squares { Normal }
 import ./stack { Equation, Sample }
 
@@ -20,147 +21,6 @@ const ordered_trios: [[u8; 3]; max_trios] = list_trios()
 
 // For more samples than that, these are positions in 256ths of their count.
 const scattered_trios: [[u8; 3]; max_trios] = scatter_trios()
-
-pub fn agrees(normal: Normal, sample: Sample) -> Bool {
-  misfit(sample.equation, normal.x, normal.y, normal.z).abs() <= 1.0
-}
-
-pub fn is_too_dark(normal: Normal, sample: Sample) -> Bool {
-  misfit(sample.equation, normal.x, normal.y, normal.z) > 1.0
-}
-
-pub spec fn is_majority(agreeing: Int, total: Int) -> Bool { agreeing > total - agreeing }
-
-pub spec fn is_under_sheen(agreeing: Int, total: Int, too_dark: Int) -> Bool {
-  agreeing > 5 and agreeing > total / 4 and agreeing > too_dark + too_dark
-}
-
-// Whether too many samples agree with a normal for that to be chance. It takes a majority, unless
-// the others look like a sheen, which only ever adds light.
-pub fn is_convincing(normal: Normal, samples: [Sample]) -> Bool {
-  spec kept = samples.count(sample => agrees(normal, sample))
-  spec too_dark = samples.count(sample => is_too_dark(normal, sample))
-  claim result == (is_majority(kept, samples.size) or is_under_sheen(kept, samples.size, too_dark))
-
-  agreeing = agreeing_count(normal, samples)
-  if agreeing * 2 > samples.size { return true }
-
-  darker = samples.count(sample => is_too_dark(normal, sample))
-  agreeing >= 6 and agreeing * 4 > samples.size and darker * 2 < agreeing
-}
-
-// Whether something other than the true surface could have made these samples agree with a normal.
-pub fn is_in_doubt(normal: Normal, samples: [Sample]) -> Bool {
-  if has_rival(normal, samples) { return true }
-
-  agreeing = agreeing_count(normal, samples)
-  if agreeing * 2 > samples.size {
-    leans_on_high_lamps(normal, samples)
-  } else {
-    is_chance(normal, samples, agreeing) or is_outshone(normal, samples, agreeing)
-  }
-}
-
-// Whether a minority that agrees with a normal is just the darkest of some noise. It is if it isn't
-// clear of where a sheen would be, which is around the lamp that's mirrored.
-fn is_chance(normal: Normal, samples: [Sample], agreeing: Size) -> Bool {
-  var total = F32(0), bright_count = F32(0)
-  for sample in samples {
-    if not agrees(normal, sample) and not is_too_dark(normal, sample) {
-      total += nearness_to_mirror(normal, sample.light)
-      bright_count += 1.0
-    }
-  }
-
-  mean = total / bright_count
-  amid_sheen = samples.count(sample => {
-    agrees(normal, sample) and nearness_to_mirror(normal, sample.light) >= mean
-  })
-
-  amid_sheen * 3 > agreeing
-}
-
-// Whether a minority may only be shadows, which make the clean samples look like a sheen. It may if
-// as many others are over twice as bright as its normal predicts, and nearly as many of those agree
-// on a normal of their own. A sheen is seldom so bright, so that search is seldom made.
-fn is_outshone(normal: Normal, samples: [Sample], agreeing: Size) -> Bool {
-  bright = samples.filter(sample => is_twice_as_bright(normal, sample))
-  if bright.size < max(agreeing, 3) { return false }
-
-  // A few of the clean samples may have glints, so over two thirds as many will do.
-  agreeing_count(refined_suggestion(bright), bright) * 3 > agreeing * 2
-}
-
-fn is_twice_as_bright(normal: Normal, sample: Sample) -> Bool {
-  excess = -misfit(sample.equation, normal.x, normal.y, normal.z)
-  excess > 1.0 and 2.0 * excess > sample.equation[3]
-}
-
-// Whether a majority may only be high lamps that share a sheen. They stand close together, so they
-// agree on some steep, bright normal, by which other samples are too dark. Low lamps say more about
-// a slope, so in that case the majority also needs two fifths of all the lamps' leverage.
-fn leans_on_high_lamps(normal: Normal, samples: [Sample]) -> Bool {
-  if not samples.any(sample => is_too_dark(normal, sample)) { return false }
-
-  var kept = 0.0, total = 0.0
-  for sample in samples {
-    total += leverage(sample.light)
-    if agrees(normal, sample) { kept += leverage(sample.light) }
-  }
-
-  5.0 * kept < 2.0 * total
-}
-
-// The square of how far to the side a light is. One that's overhead says nothing about a slope.
-fn leverage(light: GridDirection) -> F64 { F64(light.x * light.x + light.y * light.y) }
-
-// This grows as a light nears the direction that the surface would mirror into the camera.
-fn nearness_to_mirror(normal: Normal, light: GridDirection) -> F32 {
-  Normal { x, y, z } = normal
-  2.0 * z * (x * F32(light.x) + y * F32(light.y)) + (z * z - x * x - y * y) * F32(light.z)
-}
-
-// Whether another slope explains as many samples as this normal does, where there are up to six, or
-// just four of seven agree. Any three fit some normal, so that few are weak evidence: shadows on
-// one side of the lamps can look just like glints on the other.
-fn has_rival(normal: Normal, samples: [Sample]) -> Bool {
-  if samples.size > 7 { return false }
-
-  agreeing = agreeing_count(normal, samples)
-  if samples.size == 7 and agreeing > 4 { return false }
-
-  for index in 0..trios_among(samples.size) {
-    (a, b, c) = trio_at(index, samples.size)
-    other = suggestion(samples[a].equation, samples[b].equation, samples[c].equation)
-    if agreeing_count(other, samples) < agreeing or not are_apart(normal, other) { continue }
-
-    // If over four samples fit both, and no others do, it's only a rougher guess at the same slope.
-    if agreeing <= 4
-        or samples.any(sample => agrees(other, sample) and not agrees(normal, sample)) {
-      return true
-    }
-  }
-
-  false
-}
-
-fn agreeing_count(normal: Normal, samples: [Sample]) -> Size {
-  samples.count(sample => agrees(normal, sample))
-}
-
-// This is the cosine of 5 degrees. Noise alone can put two suggestions nearly that far apart.
-const min_same_slope_cosine = 0.9962
-
-fn are_apart(a: Normal, b: Normal) -> Bool {
-  dot(a, b) < min_same_slope_cosine * (dot(a, a) * dot(b, b)).sqrt()
-}
-
-fn dot(a: Normal, b: Normal) -> F32 { a.x * b.x + a.y * b.y + a.z * b.z }
-
-// How much darker a sample is than a normal predicts, in tolerances.
-inline fn misfit(equation: Equation, x: F32, y: F32, z: F32) -> F32 {
-  equation[0] * x + equation[1] * y + equation[2] * z - equation[3]
-}
 
 // A sample that disagrees has a fixed cost, so a glint counts the same however bright it is. One
 // that's too dark costs more, since a broad sheen can brighten most of a pixel's samples, and the
@@ -184,6 +44,20 @@ pub fn refined_suggestion(samples: [Sample]) -> Normal {
 
   suggested = best_suggestion(samples)
   least_squares.solve(samples, sample => agrees(suggested, sample))
+}
+
+// Whether any three of a few samples suggest a normal that passes a test.
+pub inline fn any_suggestion(samples: [Sample], passes: fn(Normal) -> Bool) -> Bool {
+  require samples.size <= max_exhaustive_count
+
+  for index in 0..trios_among(samples.size) {
+    (a, b, c) = trio_at(index, samples.size)
+    if passes(suggestion(samples[a].equation, samples[b].equation, samples[c].equation)) {
+      return true
+    }
+  }
+
+  false
 }
 
 // Returns the normal with the lowest cost, among those that the trios suggest.

@@ -1,5 +1,7 @@
 // Fits one pixel's slope and color to its samples, or decides that they aren't enough.
 
+import ./agreement { agrees }
+import ./belief
 import ./consensus
 import ./direction { Direction, are_independent }
 import ./least_squares { Normal }
@@ -43,8 +45,8 @@ pub fn fit(edit samples: List<Sample>) -> Facet? {
 
   // When samples disagree, relief never rests on a few of them, or on any single one.
   claim if result is not none and not all_agree(old samples) {
-    (consensus.is_majority(samples.size, (old samples).size)
-        or consensus.is_under_sheen(samples.size, (old samples).size, too_dark: 0))
+    (belief.is_majority(samples.size, (old samples).size)
+        or belief.is_under_sheen(samples.size, (old samples).size, too_dark: 0))
       and spread.can_spare_any(samples)
       and every spared in 0..samples.size { has_trio_without(samples, spared) }
   }
@@ -61,13 +63,13 @@ pub fn fit(edit samples: List<Sample>) -> Facet? {
 
   if not can_fix_slope(samples) { return none }
   overall = best_fit(samples)
-  if samples.all(sample => consensus.agrees(overall, sample)) { return facet_for(overall, samples) }
+  if samples.all(sample => agrees(overall, sample)) { return facet_for(overall, samples) }
 
   refined = consensus.refined_suggestion(samples)
-  if not consensus.is_convincing(refined, samples) { return none }
-  if consensus.is_in_doubt(refined, samples) { return none }
+  support = try belief.support_for(refined, samples)
+  if belief.is_in_doubt(refined, samples, support) { return none }
 
-  samples.retain(sample => consensus.agrees(refined, sample))
+  samples.retain(sample => agrees(refined, sample))
   if not can_fix_slope(samples) { return none }
   if not (spread.can_spare_any(samples) and confirm_each_other(samples)) { return none }
   facet_for(best_fit(samples), samples)
@@ -78,15 +80,15 @@ inline fn best_fit(samples: [Sample]) -> Normal { least_squares.solve(samples, _
 spec fn agreeing_samples(samples: [Sample]) -> [Sample] {
   if samples.size < 3 { return [] }
   normal = consensus.refined_suggestion(samples)
-  samples.filter(sample => consensus.agrees(normal, sample))
+  samples.filter(sample => agrees(normal, sample))
 }
 
 // Whether samples that disagree still show which of them are right.
 spec fn is_settled(samples: [Sample]) -> Bool {
   kept = agreeing_samples(samples)
   samples.size >= 3
-    and consensus.is_convincing(consensus.refined_suggestion(samples), samples)
-    and not consensus.is_in_doubt(consensus.refined_suggestion(samples), samples)
+    and belief.support_for(consensus.refined_suggestion(samples), samples) is some(support)
+    and not belief.is_in_doubt(consensus.refined_suggestion(samples), samples, support)
     and is_lit_enough(kept)
     and spread.can_spare_any(kept)
     and every spared in 0..kept.size { has_trio_without(kept, spared) }
@@ -94,7 +96,7 @@ spec fn is_settled(samples: [Sample]) -> Bool {
 
 spec fn all_agree(samples: [Sample]) -> Bool {
   overall = best_fit(samples)
-  samples.all(sample => consensus.agrees(overall, sample))
+  samples.all(sample => agrees(overall, sample))
 }
 
 // What a pixel with these usable samples comes out as. Claims use this, since they can't edit a
