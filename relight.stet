@@ -15,7 +15,7 @@ import ./src/shading { BadLighting, Levels, Lighting, Shader }
 import ./src/sight
 import ./src/srgb { Color }
 import ./src/stack {
-  BadStack, Photo, RoomPicture, Sample, Stack, Thresholds, black_takes_nothing, has_clear,
+  BadStack, Photo, RoomPicture, Sample, Stack, Thresholds, black_takes_nothing, is_clearly_lit_from,
   is_valid_stack, usable_samples,
 }
 import ./src/view { BadView, Extent, Placement, Position, View }
@@ -171,9 +171,9 @@ spec fn has_three_lights(
     any b: GridDirection {
       any c: GridDirection {
         are_independent(a, b, c)
-          and has_clear(photos, room, thresholds, x, y, a)
-          and has_clear(photos, room, thresholds, x, y, b)
-          and has_clear(photos, room, thresholds, x, y, c)
+          and is_clearly_lit_from(photos, room, thresholds, x, y, a)
+          and is_clearly_lit_from(photos, room, thresholds, x, y, b)
+          and is_clearly_lit_from(photos, room, thresholds, x, y, c)
       }
     }
   }

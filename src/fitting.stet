@@ -110,17 +110,17 @@ pub fn fitted(samples: [Sample]) -> Facet? {
 }
 
 spec fn is_lit_enough(samples: [Sample]) -> Bool {
-  spread.is_wide(samples) and has_clear_trio(samples)
+  spread.is_wide(samples) and has_clearly_lit_trio(samples)
 }
 
 // Whether three samples are clearly lit, and have independent lights.
-spec fn has_clear_trio(samples: [Sample]) -> Bool {
+spec fn has_clearly_lit_trio(samples: [Sample]) -> Bool {
   any i in 0..samples.size {
     any j in i + 1..samples.size {
       any k in j + 1..samples.size {
-        samples[i].is_clear
-          and samples[j].is_clear
-          and samples[k].is_clear
+        samples[i].is_clearly_lit
+          and samples[j].is_clearly_lit
+          and samples[k].is_clearly_lit
           and are_independent(samples[i].light, samples[j].light, samples[k].light)
       }
     }
@@ -161,7 +161,7 @@ fn confirm_each_other(samples: [Sample]) -> Bool {
 fn can_fix_slope(samples: [Sample]) -> Bool {
   claim result == is_lit_enough(samples)
 
-  spread.is_wide(samples) and find_trio(samples, at => samples[at].is_clear) is not none
+  spread.is_wide(samples) and find_trio(samples, at => samples[at].is_clearly_lit) is not none
 }
 
 // Returns three of the included positions, whose samples have independent lights. It may try every

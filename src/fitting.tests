@@ -102,11 +102,11 @@ fn spoiled_samples(lamps: [Direction], spoiled: [Int], factor: F32) -> List<Samp
 }
 
 test "a clearly lit sample that's discarded doesn't count toward the three" {
-  clear_count = each(3, 4)
+  clearly_lit_count = each(3, 4)
   var samples = spoiled_samples(dome(12), [0], 1.9)
-  for edit sample in samples[clear_count..] { sample.is_clear = false }
+  for edit sample in samples[clearly_lit_count..] { sample.is_clearly_lit = false }
   found = fit(edit samples)
-  expect if clear_count == 3 {
+  expect if clearly_lit_count == 3 {
     found is none
   } else {
     is_bronze_at(found, 0.1, 0.2) and samples.size == 11

@@ -14,7 +14,7 @@ const min_spread = F64(grid_steps * grid_steps * 6 / 100)
 pub fn is_wide(samples: [Sample]) -> Bool {
   var moments = Moments {}
   for sample in samples {
-    if not sample.is_clear { continue }
+    if not sample.is_clearly_lit { continue }
     moments = moments.plus(sample.light, 1.0)
 
     // More lamps can only add to the spread, and in a dome the first few are enough.

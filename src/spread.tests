@@ -10,7 +10,7 @@ test "one lamp beside an arc has to be about 14 degrees out, and clearly lit, an
   var samples = samples_from(arc(40) + [lamp_at(1.5708, 75.0)])
   expect is_wide(samples) and not can_spare_any(samples)
 
-  samples[40].is_clear = false
+  samples[40].is_clearly_lit = false
   expect not is_wide(samples)
 }
 

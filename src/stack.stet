@@ -115,7 +115,7 @@ pub spec fn Photo.is_lit_from(self, light: GridDirection) -> Bool {
 }
 
 // Whether some photograph that's lit from this direction has a clearly lit sample for a pixel.
-pub spec fn has_clear(
+pub spec fn is_clearly_lit_from(
   photos: [Photo],
   room: RoomPicture?,
   thresholds: Thresholds,
@@ -143,7 +143,7 @@ pub spec fn Photo.sample_at(
     light: unit.on_grid(),
     color,
     equation: equation_for(unit, color, thresholds.tolerance),
-    is_clear: @is_clearly_lit(room, thresholds, x, y),
+    is_clearly_lit: @is_clearly_lit(room, thresholds, x, y),
   }
 }
 
@@ -256,8 +256,8 @@ pub data Sample {
   light: GridDirection,
   color: Color,
   equation: Equation,
-  // Whether it's clearly lit. A fainter sample may be nothing but the camera's noise.
-  is_clear: Bool,
+  // A sample that isn't clearly lit may be nothing but the camera's noise.
+  is_clearly_lit: Bool,
 }
 
 // A matte surface's brightness is `light · normal`, if the normal's length is the surface's own
@@ -339,7 +339,9 @@ fn has_repeats(lights: [Light]) -> Bool {
 pub fn Stack.read_samples(self, x: Size, y: Size, edit samples: List<Sample>) {
   require x < @width and y < @height
   claim every sample in samples {
-    if sample.is_clear { has_clear(@photos, @room, @thresholds, x, y, sample.light) }
+    if sample.is_clearly_lit {
+      is_clearly_lit_from(@photos, @room, @thresholds, x, y, sample.light)
+    }
   }
 
   claim identical(samples, usable_samples(@photos, @room, @thresholds, x, y))
@@ -373,9 +375,15 @@ pub fn Stack.read_samples(self, x: Size, y: Size, edit samples: List<Sample>) {
     prove photo.is_usable(@room, @thresholds, x, y)
     light = @lights[index]
     equation = equation_for(light.unit, color, @thresholds.tolerance)
-    is_clear = is_above_noise(levels, room_levels else (0, 0, 0), color, @thresholds.shadow)
-    prove is_clear == photo.is_clearly_lit(@room, @thresholds, x, y)
-    samples.push(Sample { light: light.on_grid, color, equation, is_clear })
+    sample = Sample {
+      light: light.on_grid,
+      color,
+      equation,
+      is_clearly_lit: is_clearly_lit(levels, room_levels else (0, 0, 0), color, @thresholds.shadow),
+    }
+
+    prove sample.is_clearly_lit == photo.is_clearly_lit(@room, @thresholds, x, y)
+    samples.push(sample)
   }
 }
 
@@ -412,7 +420,7 @@ inline fn is_shadow(color: Color, threshold: u8) -> Bool {
 const max_noise = 4
 
 // Whether some channel is further than noise could put it above both the room and the shadows.
-inline fn is_above_noise(seen: (u8, u8, u8), room: (u8, u8, u8), left: Color, shadow: u8) -> Bool {
+inline fn is_clearly_lit(seen: (u8, u8, u8), room: (u8, u8, u8), left: Color, shadow: u8) -> Bool {
   faintest = u8.of(Int(shadow) + max_noise) else return false
   (Int(seen.0) - room.0 > max_noise and srgb.rounds_above(left.red, faintest))
     or (Int(seen.1) - room.1 > max_noise and srgb.rounds_above(left.green, faintest))

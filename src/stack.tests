@@ -25,15 +25,15 @@ test is_kept {
   90, 90, 250   => false
 }
 
-fn is_clear(levels: [u8; 3], room: [u8; 3], shadow: u8) -> Bool {
+fn comes_out_clearly_lit(levels: [u8; 3], room: [u8; 3], shadow: u8) -> Bool {
   photos = [Photo { pixels: levels, layout: one_pixel, light: overhead }]
   picture = RoomPicture { pixels: room, layout: one_pixel }
   var samples = List<Sample>()
   Stack.new(photos, picture, Thresholds { shadow, glint: 255 }).read_samples(0, 0, edit samples)
-  samples[0].is_clear
+  samples[0].is_clearly_lit
 }
 
-test is_clear {
+test comes_out_clearly_lit {
   [24, 24, 24], [0, 0, 0], 20     => false
   [0, 0, 25], [0, 0, 0], 20       => true
   [0, 204, 0], [0, 200, 0], 20    => false
@@ -129,7 +129,7 @@ test "samples are what a plain model leaves, whatever each picture's format and 
 
     color = Color { red: F32(left[0]), green: F32(left[1]), blue: F32(left[2]) }
     expect samples.size == 1 and studio.is_near(samples[0].color, color, 1e-6)
-    expect samples[0].is_clear == [0, 1, 2].any(k => {
+    expect samples[0].is_clearly_lit == [0, 1, 2].any(k => {
       exact_level(left[k]).round() >= F64(thresholds.shadow) + 5.0 and seen[k] >= stray[k] + 5
     })
 

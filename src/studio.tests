@@ -61,7 +61,7 @@ pub fn sample_of(lamp: Direction, color: Color = bronze) -> Sample {
     light: unit.on_grid(),
     color,
     equation: stack.equation_for(unit, color, 6),
-    is_clear: true,
+    is_clearly_lit: true,
   }
 }
 
