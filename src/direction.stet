@@ -1,4 +1,4 @@
-// Light directions, and the rule for when three of them are enough to fix a slope.
+// Light directions, and the rule for when three of them are independent.
 
 // Points from the object toward a lamp: x along a row to the right, y down the picture, and z
 // toward the camera. Its length doesn't matter, but it has to be finite and not zero.
@@ -43,7 +43,8 @@ fn nearest_step(coordinate: F32) -> Coordinate {
 // This is 0.05 of a unit cube. Flatter trios magnify a camera's noise into false relief.
 const min_volume = grid_steps * grid_steps * grid_steps / 20
 
-// Whether three directions are far enough from sharing a plane to fix a slope.
+// Whether three directions are well clear of sharing a plane. A slope needs such a trio, but
+// enough_lamps.stet asks for more than that.
 pub fn are_independent(a: GridDirection, b: GridDirection, c: GridDirection) -> Bool {
   claim result == (box_volume(a, b, c) >= 50_000_000_000)
 

@@ -3,10 +3,10 @@
 import ./agreement { agrees }
 import ./belief
 import ./consensus
-import ./direction { Direction, are_independent }
+import ./direction { Direction }
+import ./enough_lamps { is_enough_among_all_but_any_one, is_enough_among_clearly_lit }
 import ./least_squares { Normal }
 import ./repeats
-import ./spread
 import ./srgb { Color }
 import ./stack { Sample }
 
@@ -32,11 +32,14 @@ const min_brightness = 1e-5
 pub fn fit(edit samples: List<Sample>) -> Facet? {
   // Samples vouch for each other here, which only means something if their lamps differ.
   proved require repeats.has_each_lamp_once(samples)
-  claim if result is not none { is_lit_enough(old samples) and is_lit_enough(samples) }
+  claim if result is not none {
+    is_enough_among_clearly_lit(old samples) and is_enough_among_clearly_lit(samples)
+  }
+
   claim if result is some(facet) { facet.is_visible() }
 
   // Samples that all agree are all used, and give a facet unless it's edge on or faces away.
-  claim if is_lit_enough(old samples) and all_agree(old samples) {
+  claim if is_enough_among_clearly_lit(old samples) and all_agree(old samples) {
     identical(samples, old samples) and identical(result, facet_for(best_fit(samples), samples))
   }
 
@@ -47,12 +50,11 @@ pub fn fit(edit samples: List<Sample>) -> Facet? {
   claim if result is not none and not all_agree(old samples) {
     (belief.is_majority(samples.size, (old samples).size)
         or belief.is_under_sheen(samples.size, (old samples).size, too_dark: 0))
-      and spread.can_spare_any(samples)
-      and every spared in 0..samples.size { has_trio_without(samples, spared) }
+      and is_enough_among_all_but_any_one(samples)
   }
 
   // Such a pixel is fitted just when the samples that agree pass each rule, and it keeps them all.
-  claim if is_lit_enough(old samples) and not all_agree(old samples) {
+  claim if is_enough_among_clearly_lit(old samples) and not all_agree(old samples) {
     if is_settled(old samples) {
       identical(samples, agreeing_samples(old samples))
         and identical(result, facet_for(best_fit(samples), samples))
@@ -61,7 +63,7 @@ pub fn fit(edit samples: List<Sample>) -> Facet? {
     }
   }
 
-  if not can_fix_slope(samples) { return none }
+  if not enough_lamps.among_clearly_lit(samples) { return none }
   overall = best_fit(samples)
   if samples.all(sample => agrees(overall, sample)) { return facet_for(overall, samples) }
 
@@ -70,8 +72,8 @@ pub fn fit(edit samples: List<Sample>) -> Facet? {
   if belief.is_in_doubt(refined, samples, support) { return none }
 
   samples.retain(sample => agrees(refined, sample))
-  if not can_fix_slope(samples) { return none }
-  if not (spread.can_spare_any(samples) and confirm_each_other(samples)) { return none }
+  if not enough_lamps.among_clearly_lit(samples) { return none }
+  if not enough_lamps.among_all_but_any_one(samples) { return none }
   facet_for(best_fit(samples), samples)
 }
 
@@ -89,9 +91,8 @@ spec fn is_settled(samples: [Sample]) -> Bool {
   samples.size >= 3
     and belief.support_for(consensus.refined_suggestion(samples), samples) is some(support)
     and not belief.is_in_doubt(consensus.refined_suggestion(samples), samples, support)
-    and is_lit_enough(kept)
-    and spread.can_spare_any(kept)
-    and every spared in 0..kept.size { has_trio_without(kept, spared) }
+    and is_enough_among_clearly_lit(kept)
+    and is_enough_among_all_but_any_one(kept)
 }
 
 spec fn all_agree(samples: [Sample]) -> Bool {
@@ -107,99 +108,6 @@ pub fn fitted(samples: [Sample]) -> Facet? {
   var kept = copy samples
   repeats.discard(edit kept)
   fit(edit kept)
-}
-
-spec fn is_lit_enough(samples: [Sample]) -> Bool {
-  spread.is_wide(samples) and has_clearly_lit_trio(samples)
-}
-
-// Whether three samples are clearly lit, and have independent lights.
-spec fn has_clearly_lit_trio(samples: [Sample]) -> Bool {
-  any i in 0..samples.size {
-    any j in i + 1..samples.size {
-      any k in j + 1..samples.size {
-        samples[i].is_clearly_lit
-          and samples[j].is_clearly_lit
-          and samples[k].is_clearly_lit
-          and are_independent(samples[i].light, samples[j].light, samples[k].light)
-      }
-    }
-  }
-}
-
-// Whether three samples other than the one at `spared` have independent lights.
-spec fn has_trio_without(samples: [Sample], spared: Int) -> Bool {
-  any i in 0..samples.size {
-    any j in i + 1..samples.size {
-      any k in j + 1..samples.size {
-        i != spared
-          and j != spared
-          and k != spared
-          and are_independent(samples[i].light, samples[j].light, samples[k].light)
-      }
-    }
-  }
-}
-
-// Whether three independent lights are left whichever sample is taken away. A sample that's needed
-// for that is fitted exactly, so it would seem to agree even if it were the glint.
-fn confirm_each_other(samples: [Sample]) -> Bool {
-  claim result
-    == (samples.size > 0 and every spared in 0..samples.size { has_trio_without(samples, spared) })
-
-  trio = find_trio(samples, _ => true) else return false
-  for member in trio {
-    if find_trio(samples, at => at != member) is none {
-      prove not has_trio_without(samples, member)
-      return false
-    }
-  }
-
-  true
-}
-
-fn can_fix_slope(samples: [Sample]) -> Bool {
-  claim result == is_lit_enough(samples)
-
-  spread.is_wide(samples) and find_trio(samples, at => samples[at].is_clearly_lit) is not none
-}
-
-// Returns three of the included positions, whose samples have independent lights. It may try every
-// trio if the lamps are near one plane, so check their spread first.
-inline fn find_trio(samples: [Sample], is_included: pure fn(Size) -> Bool) -> [Size; 3]? {
-  claim if result is none {
-    every i in 0..samples.size {
-      every j in i + 1..samples.size {
-        every k in j + 1..samples.size {
-          not (is_included(i) and is_included(j) and is_included(k))
-            or not are_independent(samples[i].light, samples[j].light, samples[k].light)
-        }
-      }
-    }
-  }
-
-  claim if result is some([i, j, k]) {
-    i < j < k < samples.size
-      and is_included(i)
-      and is_included(j)
-      and is_included(k)
-      and are_independent(samples[i].light, samples[j].light, samples[k].light)
-  }
-
-  for i in 0..samples.size {
-    if not is_included(i) { continue }
-    for j in i + 1..samples.size {
-      if not is_included(j) { continue }
-      for k in j + 1..samples.size {
-        if is_included(k)
-            and are_independent(samples[i].light, samples[j].light, samples[k].light) {
-          return [i, j, k]
-        }
-      }
-    }
-  }
-
-  none
 }
 
 fn facet_for(normal: Normal, samples: [Sample]) -> Facet? {

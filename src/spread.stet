@@ -11,7 +11,7 @@ import ./stack { Sample }
 const min_spread = F64(grid_steps * grid_steps * 6 / 100)
 
 // Whether the lamps of the clearly lit samples are spread widely enough.
-pub fn is_wide(samples: [Sample]) -> Bool {
+pub fn is_wide_among_clearly_lit(samples: [Sample]) -> Bool {
   var moments = Moments {}
   for sample in samples {
     if not sample.is_clearly_lit { continue }
@@ -24,11 +24,13 @@ pub fn is_wide(samples: [Sample]) -> Bool {
   false
 }
 
-// Whether the lamps of all the samples are, whichever one is taken away.
-pub fn can_spare_any(samples: [Sample]) -> Bool {
-  // It's quicker to find two halves that would each do alone.
+// Whether the lamps of all the samples are, faint or not, whichever one is taken away.
+pub fn is_wide_among_all_but_any_one(samples: [Sample]) -> Bool {
+  // It's quicker to find two halves that would each do alone, even without their faint samples.
   half = samples.size / 2
-  if is_wide(samples[..half]) and is_wide(samples[half..]) { return true }
+  if is_wide_among_clearly_lit(samples[..half]) and is_wide_among_clearly_lit(samples[half..]) {
+    return true
+  }
 
   var moments = Moments {}
   for sample in samples { moments = moments.plus(sample.light, 1.0) }
