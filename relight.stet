@@ -14,10 +14,11 @@ import ./src/row { Row }
 import ./src/shading { BadLighting, Levels, Lighting, Shader }
 import ./src/sight
 import ./src/srgb { Color }
-import ./src/stack {
-  BadStack, Photo, RoomPicture, Sample, Stack, Thresholds, black_takes_nothing, is_clearly_lit_from,
-  is_valid_stack, usable_samples,
-}
+import ./src/stack { BadStack, Stack, is_valid_stack }
+import ./src/photo { Photo, RoomPicture, Thresholds }
+import ./src/room_proofs { black_takes_nothing, is_black_at, may_be_unlit }
+import ./src/sample { Sample }
+import ./src/sample_spec { is_clearly_lit_from, usable_samples }
 import ./src/view { BadView, Extent, Placement, Position, View }
 import ./src/view_painting { FlatColors }
 
@@ -108,7 +109,7 @@ export fn Surface.fit_with_room(
   claim if succeeds {
     every y in 0..result.height() {
       every x in 0..result.width() {
-        if every photo in photos { photo.may_be_unlit(room, x, y) } {
+        if every photo in photos { may_be_unlit(photo, room, x, y) } {
           result.pixel(x, y) is :unknown
         }
       }
@@ -119,7 +120,7 @@ export fn Surface.fit_with_room(
   claim if succeeds {
     every y in 0..result.height() {
       every x in 0..result.width() {
-        if room.is_black_at(x, y) {
+        if is_black_at(room, x, y) {
           identical(
             result.rows[y].facet(x),
             fitting.fitted(usable_samples(photos, none, thresholds, x, y)),
@@ -132,7 +133,7 @@ export fn Surface.fit_with_room(
   stack = Stack.new(photos, room, thresholds)
   prove every y in 0..stack.height {
     every x in 0..stack.width {
-      if room.is_black_at(x, y) {
+      if is_black_at(room, x, y) {
         identical(
           usable_samples(photos, room, thresholds, x, y),
           usable_samples(photos, none, thresholds, x, y),
@@ -140,7 +141,7 @@ export fn Surface.fit_with_room(
       }
     }
   } by {
-    if room.is_black_at(x, y) { black_takes_nothing(photos, room, thresholds, x, y) }
+    if is_black_at(room, x, y) { black_takes_nothing(photos, room, thresholds, x, y) }
   }
 
   fit_stack(stack)

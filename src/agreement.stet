@@ -1,7 +1,7 @@
 // Compares a sample with what a normal predicts for it.
 
 import ./least_squares { Normal }
-import ./stack { Equation, Sample }
+import ./sample { Equation, Sample }
 
 // How much darker a sample is than the normal (x, y, z) predicts, in tolerances.
 pub inline fn misfit(equation: Equation, x: F32, y: F32, z: F32) -> F32 {

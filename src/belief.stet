@@ -5,7 +5,7 @@ import ./agreement { agreeing_count, agrees, is_too_dark, is_twice_as_bright }
 import ./consensus
 import ./direction { GridDirection }
 import ./least_squares { Normal }
-import ./stack { Sample }
+import ./sample { Sample }
 
 table Fraction | numerator: u8 | denominator: u8 {
   a_quarter    | 1             | 4

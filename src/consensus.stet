@@ -8,7 +8,7 @@ import random
 import ./agreement { agrees, misfit }
 import ./direction { are_independent }
 import ./least_squares { Normal }
-import ./stack { Equation, Sample }
+import ./sample { Equation, Sample }
 
 const lanes = 16
 

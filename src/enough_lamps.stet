@@ -4,7 +4,7 @@
 
 import ./direction { are_independent }
 import ./spread
-import ./stack { Sample }
+import ./sample { Sample }
 
 // Whether the lamps of the clearly lit samples are enough.
 pub fn among_clearly_lit(samples: [Sample]) -> Bool {

@@ -8,7 +8,7 @@ import ./enough_lamps { is_enough_among_all_but_any_one, is_enough_among_clearly
 import ./least_squares { Normal }
 import ./repeats
 import ./srgb { Color }
-import ./stack { Sample }
+import ./sample { Sample }
 
 // A point of the surface. Its normal has length 1, and its color is what it shows when a
 // photograph's lamp shines straight at it.

@@ -1,6 +1,6 @@
 // Finds the normal that best explains some samples.
 
-import ./stack { Sample }
+import ./sample { Sample }
 
 // A surface's normal, whose length is the surface's brightness.
 pub data Normal { x: F32, y: F32, z: F32 }

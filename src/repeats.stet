@@ -2,7 +2,7 @@
 // shadow or glint, so one can't vouch for another.
 
 import ./direction { GridDirection, grid_steps }
-import ./stack { Sample }
+import ./sample { Sample }
 
 // This is about 3 degrees, since a lamp's direction may be measured anew for each photograph.
 const lamp_width = 500

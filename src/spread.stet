@@ -4,7 +4,7 @@
 // qualifies, and noise then decides the slope across the arc.
 
 import ./direction { GridDirection, grid_steps }
-import ./stack { Sample }
+import ./sample { Sample }
 
 // The squares of the lamps' distances from any plane through the object have to add up to more than
 // this, which is 0.06 at length 1. It takes one lamp that's 14 degrees out, or 48 that are 2.

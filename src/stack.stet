@@ -1,229 +1,13 @@
 // A checked stack of photographs, and the samples that it has for each pixel.
 
 import ./direction { Direction, GridDirection }
+import ./photo { Photo, RoomPicture, Thresholds }
 import ./picture { BadLayout, Layout }
 import ./repeats { are_one_lamp, has_each_lamp_once }
+import ./room_proofs { room_invents_nothing }
+import ./sample { Sample, equation_for }
+import ./sample_spec { is_clearly_lit_from, is_lit_from, is_usable, light_left, usable_samples }
 import ./srgb { Color }
-
-// An 8-bit sRGB photograph that was lit by one distant lamp. All of a stack's photographs need the
-// same camera position, exposure and lamp brightness.
-pub data Photo { pixels: [u8], layout: Layout, light: Direction }
-
-// An 8-bit sRGB picture that was taken with all of the lamps off, from the photographs' camera
-// position and with their exposure. It needs their width and height, but not their format or
-// stride.
-pub data RoomPicture { pixels: [u8], layout: Layout }
-
-// Says which samples to discard, in a photograph's levels from 0 to 255.
-pub data Thresholds {
-  // A sample is a shadow if none of its channels is above this, once the room's light is taken out.
-  // A pixel is unknown unless three of its samples are at least 5 levels above it.
-  shadow: u8 = 20,
-  // A sample is a glint if one of its channels reaches this, with the room's light still in it. It
-  // has to be above `shadow`.
-  glint: u8 = 250,
-  // A sample is a soft shadow or a faint glint if it's more than about this far from what the
-  // pixel's fitted slope predicts. It has to be at least 1, and well above the camera's noise.
-  tolerance: u8 = 6,
-}
-
-// The red, green and blue levels at one of a picture's pixels, if the picture has that pixel.
-spec fn channels_at(pixels: [u8], layout: Layout, x: Int, y: Int) -> (u8, u8, u8)? {
-  at = layout.offset_of(x, y)
-  if at < 0 or at + 3 > pixels.size { return none }
-  (first, green, last) = (pixels[at], pixels[at + 1], pixels[at + 2])
-  if layout.format is :rgb | :rgba { (first, green, last) } else { (last, green, first) }
-}
-
-spec fn light_at(pixels: [u8], layout: Layout, x: Int, y: Int) -> Color? {
-  (red, green, blue) = try channels_at(pixels, layout, x, y)
-  Color { red: srgb.decode(red), green: srgb.decode(green), blue: srgb.decode(blue) }
-}
-
-// The light at a photograph's pixel that didn't come from the room.
-spec fn Photo.light_left(self, room: RoomPicture?, x: Int, y: Int) -> Color? {
-  seen = try light_at(@pixels, @layout, x, y)
-  picture = room else return seen
-  stray = try light_at(picture.pixels, picture.layout, x, y)
-  Color {
-    red: if stray.red > seen.red { 0.0 } else { seen.red - stray.red },
-    green: if stray.green > seen.green { 0.0 } else { seen.green - stray.green },
-    blue: if stray.blue > seen.blue { 0.0 } else { seen.blue - stray.blue },
-  }
-}
-
-// How many levels a photograph's red, green and blue are above the room picture's, or above black.
-spec fn Photo.levels_over(self, room: RoomPicture?, x: Int, y: Int) -> (Int, Int, Int)? {
-  seen = try channels_at(@pixels, @layout, x, y)
-  stray = if room is some(picture) {
-    try channels_at(picture.pixels, picture.layout, x, y)
-  } else {
-    (u8(0), u8(0), u8(0))
-  }
-
-  (Int(seen.0) - stray.0, Int(seen.1) - stray.1, Int(seen.2) - stray.2)
-}
-
-// Whether a photograph's pixel is neither dark enough to be a shadow nor bright enough to be a
-// glint.
-pub spec fn Photo.is_usable(
-  self,
-  room: RoomPicture?,
-  thresholds: Thresholds,
-  x: Int,
-  y: Int,
-) -> Bool {
-  at = @layout.offset_of(x, y)
-  if at < 0 or at + 3 > @pixels.size { return false }
-  (a, b, c) = (@pixels[at], @pixels[at + 1], @pixels[at + 2])
-  is_lit = if room is none {
-    a > thresholds.shadow or b > thresholds.shadow or c > thresholds.shadow
-  } else {
-    @light_left(room, x, y) is some(left)
-      and (srgb.rounds_above(left.red, thresholds.shadow)
-        or srgb.rounds_above(left.green, thresholds.shadow)
-        or srgb.rounds_above(left.blue, thresholds.shadow))
-  }
-
-  is_lit and a < thresholds.glint and b < thresholds.glint and c < thresholds.glint
-}
-
-// Whether a photograph's pixel is usable, and has a channel with more light than noise could give.
-pub spec fn Photo.is_clearly_lit(
-  self,
-  room: RoomPicture?,
-  thresholds: Thresholds,
-  x: Int,
-  y: Int,
-) -> Bool {
-  left = @light_left(room, x, y) else return false
-  (red, green, blue) = @levels_over(room, x, y) else return false
-  faintest = u8.of(Int(thresholds.shadow) + 4) else return false
-  @is_usable(room, thresholds, x, y)
-    and ((red >= 5 and srgb.rounds_above(left.red, faintest))
-      or (green >= 5 and srgb.rounds_above(left.green, faintest))
-      or (blue >= 5 and srgb.rounds_above(left.blue, faintest)))
-}
-
-// Whether noise of two levels in each picture could explain all that a photograph adds to the room.
-pub spec fn Photo.may_be_unlit(self, room: RoomPicture, x: Int, y: Int) -> Bool {
-  @levels_over(room, x, y) is some((red, green, blue)) and max(red, max(green, blue)) <= 2 + 2
-}
-
-pub spec fn Photo.is_lit_from(self, light: GridDirection) -> Bool {
-  @light.unit() is some(unit) and unit.on_grid() == light
-}
-
-// Whether some photograph that's lit from this direction has a clearly lit sample for a pixel.
-pub spec fn is_clearly_lit_from(
-  photos: [Photo],
-  room: RoomPicture?,
-  thresholds: Thresholds,
-  x: Int,
-  y: Int,
-  light: GridDirection,
-) -> Bool {
-  any i in 0..photos.size {
-    photos[i].is_lit_from(light) and photos[i].is_clearly_lit(room, thresholds, x, y)
-  }
-}
-
-// What a photograph shows at a pixel, if that's usable.
-pub spec fn Photo.sample_at(
-  self,
-  room: RoomPicture?,
-  thresholds: Thresholds,
-  x: Int,
-  y: Int,
-) -> Sample? {
-  if not @is_usable(room, thresholds, x, y) { return none }
-  unit = try @light.unit()
-  color = try @light_left(room, x, y)
-  Sample {
-    light: unit.on_grid(),
-    color,
-    equation: equation_for(unit, color, thresholds.tolerance),
-    is_clearly_lit: @is_clearly_lit(room, thresholds, x, y),
-  }
-}
-
-// All of a pixel's usable samples, in the order of the photographs.
-pub spec fn usable_samples(
-  photos: [Photo],
-  room: RoomPicture?,
-  thresholds: Thresholds,
-  x: Int,
-  y: Int,
-) -> [Sample] {
-  photos.filter_map(photo => photo.sample_at(room, thresholds, x, y))
-}
-
-// Whether the room picture has no light at a pixel. Its padding and any fourth byte don't count.
-pub spec fn RoomPicture.is_black_at(self, x: Int, y: Int) -> Bool {
-  at = @layout.offset_of(x, y)
-  0 <= at <= @pixels.size - 3 and @pixels[at] == 0 and @pixels[at + 1] == 0 and @pixels[at + 2] == 0
-}
-
-pub proof fn black_takes_nothing(
-  photos: [Photo],
-  room: RoomPicture,
-  thresholds: Thresholds,
-  x: Int,
-  y: Int,
-) {
-  require room.is_black_at(x, y)
-  claim identical(
-    usable_samples(photos, room, thresholds, x, y),
-    usable_samples(photos, none, thresholds, x, y),
-  )
-
-  prove every photo in photos {
-    identical(photo.sample_at(room, thresholds, x, y), photo.sample_at(none, thresholds, x, y))
-  } by {
-    srgb.levels_round_to_themselves(thresholds.shadow)
-    black_leaves_all_light(photo, room, x, y)
-    prove photo.is_usable(room, thresholds, x, y) == photo.is_usable(none, thresholds, x, y)
-    prove photo.levels_over(room, x, y) == photo.levels_over(none, x, y)
-  }
-}
-
-proof fn black_leaves_all_light(photo: Photo, room: RoomPicture, x: Int, y: Int) {
-  require room.is_black_at(x, y)
-  claim identical(photo.light_left(room, x, y), photo.light_left(none, x, y))
-
-  seen = light_at(photo.pixels, photo.layout, x, y) else return
-  prove identical(seen.red - 0.0, seen.red)
-  prove identical(seen.green - 0.0, seen.green)
-  prove identical(seen.blue - 0.0, seen.blue)
-}
-
-// However bright the room is, it can't make a sample out of a shadow or a glint, or out of its own
-// light, and it never leaves less than no light.
-pub proof fn room_invents_nothing(
-  photo: Photo,
-  room: RoomPicture,
-  thresholds: Thresholds,
-  x: Int,
-  y: Int,
-) {
-  claim if photo.is_usable(room, thresholds, x, y) { photo.is_usable(none, thresholds, x, y) }
-  claim if photo.is_usable(room, thresholds, x, y) {
-    light_at(photo.pixels, photo.layout, x, y) is some(seen)
-      and light_at(room.pixels, room.layout, x, y) is some(stray)
-      and (seen.red > stray.red or seen.green > stray.green or seen.blue > stray.blue)
-  }
-
-  claim if photo.light_left(room, x, y) is some(left) {
-    left.red >= 0.0 and left.green >= 0.0 and left.blue >= 0.0
-  }
-
-  srgb.levels_round_to_themselves(thresholds.shadow)
-  prove not srgb.rounds_above(srgb.decode(0), thresholds.shadow)
-  prove if photo.light_left(room, x, y) is some(left)
-      and light_at(photo.pixels, photo.layout, x, y) is some(seen) {
-    left.red <= seen.red and left.green <= seen.green and left.blue <= seen.blue
-  }
-}
 
 pub spec fn is_valid_stack(photos: [Photo], room: RoomPicture?, thresholds: Thresholds) -> Bool {
   photos.size > 0
@@ -251,20 +35,6 @@ pub type BadStack =
   // The room picture has this problem.
   | bad_room(BadLayout)
 
-// What one photograph's lamp shows at one pixel.
-pub data Sample {
-  light: GridDirection,
-  color: Color,
-  equation: Equation,
-  // A sample that isn't clearly lit may be nothing but the camera's noise.
-  is_clearly_lit: Bool,
-}
-
-// A matte surface's brightness is `light · normal`, if the normal's length is the surface's own
-// brightness. This holds the light's x, y and z and then the brightness, all divided by the
-// tolerance. So a normal agrees with the sample if the two sides differ by at most 1.
-pub type Equation = [F32; 4]
-
 data Light { unit: Direction, on_grid: GridDirection }
 
 pub type Stack {
@@ -286,7 +56,7 @@ pub type Stack {
     @photos[i].layout.fits(@width, @height, @photos[i].pixels.size)
   }
   claim if @room is some(picture) { picture.layout.fits(@width, @height, picture.pixels.size) }
-  claim every i in 0..@photos.size { @photos[i].is_lit_from(@lights[i].on_grid) }
+  claim every i in 0..@photos.size { is_lit_from(@photos[i], @lights[i].on_grid) }
   claim every i in 0..@photos.size {
     @photos[i].light.unit() is some(unit) and identical(unit, @lights[i].unit)
   }
@@ -360,19 +130,19 @@ pub fn Stack.read_samples(self, x: Size, y: Size, edit samples: List<Sample>) {
     // for a good sample once the room's light was taken out. A shadow here would only get darker.
     levels = levels_at(photo.pixels, photo.layout, x, y)
     is_in_range = @thresholds.shadow < max(levels.0, max(levels.1, levels.2)) < @thresholds.glint
-    prove is_in_range == photo.is_usable(none, @thresholds, x, y)
+    prove is_in_range == is_usable(photo, none, @thresholds, x, y)
     proof if @room is some(room) { room_invents_nothing(photo, room, @thresholds, x, y) }
     if not is_in_range { continue }
 
     var color = light_of(levels)
     if room_light is some(stray) {
       color = light_above(color, stray)
-      prove identical(photo.light_left(@room, x, y), some(color))
+      prove identical(light_left(photo, @room, x, y), some(color))
       if is_shadow(color, @thresholds.shadow) { continue }
     }
 
-    prove identical(photo.light_left(@room, x, y), some(color))
-    prove photo.is_usable(@room, @thresholds, x, y)
+    prove identical(light_left(photo, @room, x, y), some(color))
+    prove is_usable(photo, @room, @thresholds, x, y)
     light = @lights[index]
     equation = equation_for(light.unit, color, @thresholds.tolerance)
     sample = Sample {
@@ -382,7 +152,7 @@ pub fn Stack.read_samples(self, x: Size, y: Size, edit samples: List<Sample>) {
       is_clearly_lit: is_clearly_lit(levels, room_levels else (0, 0, 0), color, @thresholds.shadow),
     }
 
-    prove sample.is_clearly_lit == photo.is_clearly_lit(@room, @thresholds, x, y)
+    prove sample.is_clearly_lit == sample_spec.is_clearly_lit(photo, @room, @thresholds, x, y)
     samples.push(sample)
   }
 }
@@ -425,12 +195,4 @@ inline fn is_clearly_lit(seen: (u8, u8, u8), room: (u8, u8, u8), left: Color, sh
   (Int(seen.0) - room.0 > max_noise and srgb.rounds_above(left.red, faintest))
     or (Int(seen.1) - room.1 > max_noise and srgb.rounds_above(left.green, faintest))
     or (Int(seen.2) - room.2 > max_noise and srgb.rounds_above(left.blue, faintest))
-}
-
-pub fn equation_for(light: Direction, color: Color, tolerance: u8) -> Equation {
-  brightness = (color.red + color.green + color.blue) * (1.0 / 3.0)
-
-  // A level is close to 255 times the square root of its light, and this is that curve's slope.
-  weight = 127.5 / (F32(tolerance) * brightness.sqrt())
-  [light.x * weight, light.y * weight, light.z * weight, brightness * weight]
 }

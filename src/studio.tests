@@ -3,7 +3,7 @@
 import math { tau }
 import ./direction { Direction }
 import ./srgb { Color }
-import ./stack { Equation, Sample }
+import ./sample { Equation, Sample, equation_for }
 
 pub const overhead = Direction { x: 0.0, y: 0.0, z: 1.0 }
 
@@ -60,7 +60,7 @@ pub fn sample_of(lamp: Direction, color: Color = bronze) -> Sample {
   Sample {
     light: unit.on_grid(),
     color,
-    equation: stack.equation_for(unit, color, 6),
+    equation: equation_for(unit, color, 6),
     is_clearly_lit: true,
   }
 }
