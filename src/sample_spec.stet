@@ -8,7 +8,7 @@ import ./sample { Sample, equation_for }
 import ./srgb { Color }
 
 // The red, green and blue levels at one of a picture's pixels, if the picture has that pixel.
-spec fn channels_at(pixels: [u8], layout: Layout, x: Int, y: Int) -> (u8, u8, u8)? {
+pub spec fn channels_at(pixels: [u8], layout: Layout, x: Int, y: Int) -> (u8, u8, u8)? {
   at = layout.offset_of(x, y)
   if at < 0 or at + 3 > pixels.size { return none }
   (first, green, last) = (pixels[at], pixels[at + 1], pixels[at + 2])

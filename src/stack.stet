@@ -2,12 +2,13 @@
 
 import ./direction { Direction, GridDirection }
 import ./photo { Photo, RoomPicture, Thresholds }
-import ./picture { BadLayout, Layout }
+import ./picture { BadLayout }
+import ./reading { Reading }
 import ./repeats { are_one_lamp, has_each_lamp_once }
 import ./room_proofs { room_invents_nothing }
 import ./sample { Sample, equation_for }
 import ./sample_spec { is_clearly_lit_from, is_lit_from, is_usable, light_left, usable_samples }
-import ./srgb { Color }
+import ./srgb
 
 pub spec fn is_valid_stack(photos: [Photo], room: RoomPicture?, thresholds: Thresholds) -> Bool {
   photos.size > 0
@@ -117,8 +118,7 @@ pub fn Stack.read_samples(self, x: Size, y: Size, edit samples: List<Sample>) {
   claim identical(samples, usable_samples(@photos, @room, @thresholds, x, y))
   claim @has_repeats or has_each_lamp_once(samples)
 
-  room_levels = @room.map(room => levels_at(room.pixels, room.layout, x, y))
-  room_light = room_levels.map(levels => light_of(levels))
+  room = @room.map(picture => Reading.at(picture.pixels, picture.layout, x, y))
   samples.clear()
   for index, photo in @photos {
     invariant identical(samples, usable_samples(@photos[..index], @room, @thresholds, x, y))
@@ -126,73 +126,23 @@ pub fn Stack.read_samples(self, x: Size, y: Size, edit samples: List<Sample>) {
       any i in 0..index { sample.light == @lights[i].on_grid }
     }
 
-    // A glint goes by the photograph's own levels. One that the camera cut off at white would pass
-    // for a good sample once the room's light was taken out. A shadow here would only get darker.
-    levels = levels_at(photo.pixels, photo.layout, x, y)
-    is_in_range = @thresholds.shadow < max(levels.0, max(levels.1, levels.2)) < @thresholds.glint
-    prove is_in_range == is_usable(photo, none, @thresholds, x, y)
-    proof if @room is some(room) { room_invents_nothing(photo, room, @thresholds, x, y) }
-    if not is_in_range { continue }
-
-    var color = light_of(levels)
-    if room_light is some(stray) {
-      color = light_above(color, stray)
-      prove identical(light_left(photo, @room, x, y), some(color))
-      if is_shadow(color, @thresholds.shadow) { continue }
+    seen = Reading.at(photo.pixels, photo.layout, x, y)
+    proof if @room is some(picture) { room_invents_nothing(photo, picture, @thresholds, x, y) }
+    color = seen.usable_light(room, @thresholds) else {
+      prove not is_usable(photo, @room, @thresholds, x, y)
+      continue
     }
 
     prove identical(light_left(photo, @room, x, y), some(color))
     prove is_usable(photo, @room, @thresholds, x, y)
     light = @lights[index]
     equation = equation_for(light.unit, color, @thresholds.tolerance)
-    sample = Sample {
-      light: light.on_grid,
-      color,
-      equation,
-      is_clearly_lit: is_clearly_lit(levels, room_levels else (0, 0, 0), color, @thresholds.shadow),
+    is_clearly_lit = seen.is_clearly_lit(room, color, @thresholds.shadow)
+    proof if u8.of(Int(@thresholds.shadow) + 4) is some(faintest) {
+      srgb.levels_round_to_themselves(faintest)
     }
 
-    prove sample.is_clearly_lit == sample_spec.is_clearly_lit(photo, @room, @thresholds, x, y)
-    samples.push(sample)
+    prove is_clearly_lit == sample_spec.is_clearly_lit(photo, @room, @thresholds, x, y)
+    samples.push(Sample { light: light.on_grid, color, equation, is_clearly_lit })
   }
-}
-
-// A pixel's red, green and blue.
-inline fn levels_at(pixels: [u8], layout: Layout, x: Size, y: Size) -> (u8, u8, u8) {
-  proved require layout.fits(layout.width, layout.height, pixels.size)
-  proved require x < layout.width and y < layout.height
-
-  at = y * layout.stride + x * layout.format.pixel_size()
-  red_offset = layout.format.red_offset()
-  (pixels[at + red_offset], pixels[at + 1], pixels[at + 2 - red_offset])
-}
-
-inline fn light_of(levels: (u8, u8, u8)) -> Color {
-  Color { red: srgb.decode(levels.0), green: srgb.decode(levels.1), blue: srgb.decode(levels.2) }
-}
-
-// What's left of some light without the room's. That's nothing where the room's is the brighter.
-inline fn light_above(seen: Color, room: Color) -> Color {
-  Color {
-    red: max(seen.red - room.red, 0.0),
-    green: max(seen.green - room.green, 0.0),
-    blue: max(seen.blue - room.blue, 0.0),
-  }
-}
-
-inline fn is_shadow(color: Color, threshold: u8) -> Bool {
-  not (srgb.rounds_above(color.red, threshold)
-    or srgb.rounds_above(color.green, threshold)
-    or srgb.rounds_above(color.blue, threshold))
-}
-
-// Two levels of noise in each of two pictures can set them this far apart.
-const max_noise = 4
-
-// Whether some channel is further than noise could put it above both the room and the shadows.
-inline fn is_clearly_lit(seen: (u8, u8, u8), room: (u8, u8, u8), left: Color, shadow: u8) -> Bool {
-  faintest = u8.of(Int(shadow) + max_noise) else return false
-  (Int(seen.0) - room.0 > max_noise and srgb.rounds_above(left.red, faintest))
-    or (Int(seen.1) - room.1 > max_noise and srgb.rounds_above(left.green, faintest))
-    or (Int(seen.2) - room.2 > max_noise and srgb.rounds_above(left.blue, faintest))
 }

@@ -1,6 +1,7 @@
 import random
-import ./picture { Format }
+import ./picture { Format, Layout }
 import ./studio { exact_level, exact_light }
+import ./srgb { Color }
 
 const overhead = Direction { x: 0.0, y: 0.0, z: 2.0 }
 const one_pixel = Layout { width: 1, height: 1, stride: 3, format: :rgb }
