@@ -7,11 +7,12 @@ must not panic
 import parallel
 import ./src/direction { GridDirection, are_independent }
 import ./src/fitting
+import ./src/levels { Levels }
 import ./src/painting
 import ./src/picture { BadLayout, Layout }
 import ./src/repeats
 import ./src/row { Row }
-import ./src/shading { BadLighting, Levels, Lighting, Shader }
+import ./src/shading { BadLighting, Lighting, Shader }
 import ./src/sight
 import ./src/srgb { Color }
 import ./src/stack { BadStack, Stack, is_valid_stack }

@@ -1,7 +1,7 @@
 import random
 import ./src/direction { Direction }
 import ./src/picture { Format }
-import ./src/shading { Lamp, Levels }
+import ./src/shading { Lamp }
 import ./src/studio { bronze, dome, lamp_at, ring, scaled }
 
 type Side = Int where 1 <= it <= 5

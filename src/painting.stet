@@ -1,9 +1,10 @@
 // Writes a lit surface into the caller's frame buffer.
 
 import ./fitting { Facet }
+import ./levels { Levels, Steps }
 import ./picture { Format, Layout }
 import ./row { Row, lanes }
-import ./shading { Levels, Shader }
+import ./shading { Shader }
 import ./srgb { Color }
 
 // Whether the pixel that starts at this offset has these levels, and is opaque.
@@ -22,7 +23,8 @@ pub spec fn shows(bytes: [u8], at: Int, format: Format, levels: Levels) -> Bool 
     and (format is :rgb | :bgr or bytes[at + 3] == 255)
 }
 
-// Whether the pixel that starts at this offset shows this facet in the shader's light.
+// Whether the pixel that starts at this offset shows this facet in the shader's light. It spells
+// out the levels, so that the claims don't rest on the code that they check.
 pub spec fn shows_lit(bytes: [u8], at: Int, format: Format, shader: Shader, facet: Facet) -> Bool {
   Color { red, green, blue } = shader.light_from(facet)
   levels = Levels { red: srgb.encode(red), green: srgb.encode(green), blue: srgb.encode(blue) }
@@ -74,42 +76,41 @@ simd fn paint_row(
     }
   }
 
-  (pixel_size, red_offset) = (format.pixel_size(), format.red_offset())
+  brush = Brush.new(format)
   for index, block in row.blocks {
     row.blocks.prefetch(index + 6)  // A large surface is far bigger than the caches.
-    light = shader.shade(block)
-    var red = [srgb.Step(0); lanes], green = [srgb.Step(0); lanes], blue = [srgb.Step(0); lanes]
-    for k in 0..lanes {
-      red[k] = srgb.step_of(light.red[k])
-      green[k] = srgb.step_of(light.green[k])
-      blue[k] = srgb.step_of(light.blue[k])
-    }
-
+    steps = Steps.of(shader.shade(block))
     start = index * lanes
     for k in 0..min(lanes, row.width() - start) {
       invariant every x in 0..start + k {
-        row.is_known[x] or shows(pixels, x * pixel_size, format, unknown_color)
+        row.is_known[x] or shows(pixels, x * format.pixel_size(), format, unknown_color)
       }
 
       invariant every x in 0..start + k {
-        if row.facet(x) is some(facet) { shows_lit(pixels, x * pixel_size, format, shader, facet) }
-      }
-
-      levels = if row.is_known[start + k] {
-        Levels {
-          red: srgb.level_of(red[k]),
-          green: srgb.level_of(green[k]),
-          blue: srgb.level_of(blue[k]),
+        if row.facet(x) is some(facet) {
+          shows_lit(pixels, x * format.pixel_size(), format, shader, facet)
         }
-      } else {
-        unknown_color
       }
 
-      at = (start + k) * pixel_size
-      pixels[at + red_offset] = levels.red
-      pixels[at + 1] = levels.green
-      pixels[at + 2 - red_offset] = levels.blue
-      if pixel_size == 4 { pixels[at + 3] = 255 }
+      levels = if row.is_known[start + k] { steps.levels(k) } else { unknown_color }
+      brush.write(edit pixels, start + k, levels)
     }
   }
+}
+
+// Writes pixels in one format. Asking the format for these at each pixel makes a render a fifth
+// slower.
+pub type Brush { pixel_size: Int, red_offset: Int }
+
+pub inline fn Brush.new(format: Format) -> Brush {
+  Brush { pixel_size: format.pixel_size(), red_offset: format.red_offset() }
+}
+
+// Writes pixel x of a row.
+pub inline fn Brush.write(self, edit pixels: [u8], x: Size, levels: Levels) {
+  at = x * @pixel_size
+  pixels[at + @red_offset] = levels.red
+  pixels[at + 1] = levels.green
+  pixels[at + 2 - @red_offset] = levels.blue
+  if @pixel_size == 4 { pixels[at + 3] = 255 }
 }

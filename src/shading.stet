@@ -2,15 +2,13 @@
 
 import ./direction { Direction }
 import ./fitting { Facet }
+import ./levels { Levels }
 import ./row { Block, Colors, lanes }
 import ./srgb { Color }
 import ./turn { Turn }
 
 // A distant lamp. A color of 1, 1, 1 is the lamp that the photographs were taken with.
 pub data Lamp { direction: Direction, color: Color }
-
-// A color as a frame holds it, in sRGB levels.
-pub data Levels { red: u8, green: u8, blue: u8 }
 
 // Each amount of light, and the shine, has to be finite and at least 0.
 pub data Lighting {

@@ -2,10 +2,10 @@
 // background, so neither can tint the surface.
 
 import ./averaging
+import ./levels { Levels, Steps }
 import ./patch { Patch }
 import ./row { Colors, Row, lanes }
-import ./shading { Levels, Shader }
-import ./srgb
+import ./shading { Shader }
 import ./view { Placement, Point, Position }
 
 pub type Sight = off_surface | unknown | lit(Levels)
@@ -115,13 +115,7 @@ simd fn look_along(
     }
 
     light = if patch is some(shaded) { shaded.mean_lights(xs, ys) } else { Colors {} }
-    var red = [srgb.Step(0); lanes], green = [srgb.Step(0); lanes], blue = [srgb.Step(0); lanes]
-    for k in 0..lanes {
-      red[k] = srgb.step_of(light.red[k])
-      green[k] = srgb.step_of(light.green[k])
-      blue[k] = srgb.step_of(light.blue[k])
-    }
-
+    steps = Steps.of(light)
     for k in 0..min(lanes, sights.size - start) {
       invariant every x in 0..start + k {
         sights[x].suits(rows, placement.pixel_under(left + x, y))
@@ -134,19 +128,9 @@ simd fn look_along(
       sights[start + k] = match point.pixel_in(placement.surface) {
         none => :off_surface
         some(under) if not rows[under.y].is_known[under.x] => :unknown
-        some(_) if patch is not none => :lit(Levels {
-          red: srgb.level_of(red[k]),
-          green: srgb.level_of(green[k]),
-          blue: srgb.level_of(blue[k]),
-        })
-        some(_) => {
-          mean = averaging.mean_light(rows, shader, point, placement.square_side())
-          :lit(Levels {
-            red: srgb.encode(mean.red),
-            green: srgb.encode(mean.green),
-            blue: srgb.encode(mean.blue),
-          })
-        }
+        some(_) if patch is not none => :lit(steps.levels(k))
+        some(_) =>
+          :lit(Levels.of(averaging.mean_light(rows, shader, point, placement.square_side())))
       }
     }
   }

@@ -1,6 +1,6 @@
 // Works out which part of the surface a view puts under each pixel of a frame.
 
-import ./shading { Levels }
+import ./levels { Levels }
 import ./turn { Turn }
 
 // A way of looking at a surface. On the surface and in the frame, pixel (x, y) covers x to x + 1

@@ -1,8 +1,8 @@
 // Writes a view of a lit surface into the caller's frame buffer.
 
-import ./painting { shows }
+import ./levels { Levels }
+import ./painting { Brush, shows }
 import ./picture { Format, Layout }
-import ./shading { Levels }
 import ./sight { Sight }
 
 // The colors that are drawn just as they're given.
@@ -41,13 +41,6 @@ fn paint_line(sights: [Sight], colors: FlatColors, format: Format, edit pixels: 
     shows(pixels, x * format.pixel_size(), format, colors.levels_for(sights[x]))
   }
 
-  (pixel_size, red_offset) = (format.pixel_size(), format.red_offset())
-  for x, sight in sights {
-    levels = colors.levels_for(sight)
-    at = x * pixel_size
-    pixels[at + red_offset] = levels.red
-    pixels[at + 1] = levels.green
-    pixels[at + 2 - red_offset] = levels.blue
-    if pixel_size == 4 { pixels[at + 3] = 255 }
-  }
+  brush = Brush.new(format)
+  for x, sight in sights { brush.write(edit pixels, x, colors.levels_for(sight)) }
 }
