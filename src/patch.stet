@@ -4,7 +4,7 @@ import cpu/simd
 import ./averaging { Shares, overlap }
 import ./row { Block, Colors, Row, lanes }
 import ./shading { Shader }
-import ./view { Extent, Point }
+import ./view { Extent, Point, longest_side }
 
 // A patch of this size takes a megabyte, and still fits in a core's cache.
 const max_side = 256
@@ -12,8 +12,7 @@ const max_side = 256
 type Length = Int where 1 <= it <= max_side
 
 // A patch can hang over the surface's left or top edge.
-const largest_surface = 1 << 56
-type Start = Int where -max_side <= it <= largest_surface
+type Start = Int where -max_side <= it <= longest_side
 
 // Whole blocks of the surface, row by row. Any that are off the surface count as unknown.
 pub type Patch {
@@ -51,7 +50,7 @@ pub fn Patch.new(
 fn touched(centers: [F64; 4], square_side: F64, reach: Length, count: Int) -> (Start, Int)? {
   low = min(min(centers[0], centers[1]), min(centers[2], centers[3]))
   high = max(max(centers[0], centers[1]), max(centers[2], centers[3]))
-  first = try (low - square_side / 2.0).floor().to_int(-max_side, largest_surface)
+  first = try (low - square_side / 2.0).floor().to_int(-max_side, longest_side)
   end = reach + try (high - square_side / 2.0).floor().to_int(first, first + max_side - reach)
   if first < count and end > 0 { (first, end) } else { none }
 }

@@ -6,7 +6,7 @@ import ./levels { Levels, Steps }
 import ./patch { Patch }
 import ./row { Colors, Row, lanes }
 import ./shading { Shader }
-import ./view { Placement, Point, Position }
+import ./view { Placement, Point, Position, longest_side }
 
 pub type Sight = off_surface | unknown | lit(Levels)
 
@@ -34,7 +34,7 @@ const tile_side = 2 * lanes
 // What each pixel of the frame shows, line by line.
 pub fn look(rows: [Row], shader: Shader, placement: Placement) -> List<List<Sight>> {
   proved require is_surface_of(rows, placement)
-  proved require placement.frame.width <= 1 << 56 and placement.frame.height <= 1 << 56
+  proved require placement.frame.width <= longest_side and placement.frame.height <= longest_side
   claim result.size == placement.frame.height
   claim every y in 0..result.size { is_line_of(result[y], rows, placement, y) }
 
@@ -56,8 +56,8 @@ fn look_at_band(
   edit lines: [List<Sight>],
 ) {
   proved require is_surface_of(rows, placement)
-  proved require placement.frame.width <= 1 << 56
-    and top < top + lines.size <= placement.frame.height <= 1 << 56
+  proved require placement.frame.width <= longest_side
+    and top < top + lines.size <= placement.frame.height <= longest_side
   claim every y in 0..lines.size { is_line_of(lines[y], rows, placement, top + y) }
 
   width = placement.frame.width

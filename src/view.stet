@@ -43,6 +43,10 @@ pub fn View.problem(self) -> BadView? {
 
 type Count = Int where it >= 0
 
+// A surface or a frame that's drawn is in memory, so its sides are no longer than a list can be.
+// That keeps sums of positions from overflowing. A frame that's only touched can have any size.
+pub const longest_side = Size.largest()
+
 // The size of a surface or a frame, in pixels.
 pub data Extent { width: Count, height: Count }
 
