@@ -49,12 +49,18 @@ pub fn paint(rows: [Row], shader: Shader, unknown_color: Levels, layout: Layout,
     }
   }
 
+  paint_rows(layout, edit frame, (y, edit pixels) => {
+    paint_row(rows[y], shader, unknown_color, layout.format, edit pixels)
+  })
+}
+
+// Shares a frame's rows among the cores. `paint_one` gets a row's number and its pixels, with no
+// padding.
+pub inline fn paint_rows(layout: Layout, edit frame: [u8], paint_one: pure fn(Size, edit [u8])) {
   row_size = layout.width * layout.format.pixel_size()
   frame.parallel_chunks(layout.stride, (start, edit line) => {
     y = start / layout.stride
-    if y < rows.size {
-      paint_row(rows[y], shader, unknown_color, layout.format, edit line[..row_size])
-    }
+    if y < layout.height { paint_one(y, edit line[..row_size]) }
   })
 }
 

@@ -26,12 +26,8 @@ pub fn paint(lines: [List<Sight>], colors: FlatColors, layout: Layout, edit fram
     }
   }
 
-  row_size = layout.width * layout.format.pixel_size()
-  frame.parallel_chunks(layout.stride, (start, edit line) => {
-    y = start / layout.stride
-    if y < lines.size {
-      paint_line(lines[y], colors, layout.format, edit line[..row_size])
-    }
+  painting.paint_rows(layout, edit frame, (y, edit pixels) => {
+    paint_line(lines[y], colors, layout.format, edit pixels)
   })
 }
 
