@@ -2,9 +2,26 @@ import random
 import ./src/direction { Direction }
 import ./src/picture { Format }
 import ./src/shading { Lamp }
-import ./src/studio { bronze, dome, lamp_at, ring, scaled }
+import ./src/studio {
+  black, bronze, degrees_between, exact_level, lamp_at, marker, matte, normal_of, one_pixel,
+  overhead, ring, scaled, spiral, white,
+}
 
 type Side = Int where 1 <= it <= 5
+
+// Fits pictures of one layout, each of which was lit by the lamp in the same place.
+fn fit_pictures(
+  lamps: [Direction],
+  pictures: [List<u8>],
+  layout: Layout,
+  room: RoomPicture? = none,
+  thresholds: Thresholds = Thresholds {},
+) -> Surface {
+  var photos = List<Photo>()
+  for i, light in lamps { photos.push(Photo { pixels: pictures[i], layout, light }) }
+  picture = room else return Surface.fit(photos, thresholds)
+  Surface.fit_with_room(photos, picture, thresholds)
+}
 
 // Photographs an object, with two bytes of padding after each row. `seen` gives the light that
 // reaches the camera from a pixel, under the lamp with the given index.
@@ -31,9 +48,31 @@ fn fit_scene(
   }
 
   layout = Layout { width, height, stride: width * 3 + 2, format: :rgb }
-  var photos = List<Photo>()
-  for i, light in lamps { photos.push(Photo { pixels: buffers[i], layout, light }) }
-  Surface.fit(photos, thresholds)
+  fit_pictures(lamps, buffers, layout, none, thresholds)
+}
+
+// Gray rgb pixels, which have these levels.
+fn gray_bytes(levels: [u8]) -> List<u8> { levels.flat_map(level => [level; 3]) }
+
+// Fits one gray pixel, which has each of these levels under the lamp in the same place, and checks
+// the count of unknown pixels.
+fn gray_pixel(
+  lamps: [Direction],
+  levels: [u8],
+  room: u8? = none,
+  thresholds: Thresholds = Thresholds {},
+) -> Pixel {
+  pictures = levels.map(level => gray_bytes([level]))
+  surface = if room is some(level) {
+    pixels = gray_bytes([level])
+    fit_pictures(lamps, pictures, one_pixel, RoomPicture { pixels, layout: one_pixel }, thresholds)
+  } else {
+    fit_pictures(lamps, pictures, one_pixel, none, thresholds)
+  }
+
+  pixel = surface.pixel(0, 0)
+  expect surface.unknown_count() == if pixel == :unknown { 1 } else { 0 }
+  pixel
 }
 
 // The test object is a bowl, whose slope grows evenly along each axis.
@@ -51,7 +90,7 @@ fn Surface.has_bowl_at(self, x: Int, y: Int) -> Bool {
 }
 
 test "a bowl's slopes and color are recovered" (width: Side, height: Side) {
-  lamps = dome(12)
+  lamps = spiral(12)
   surface = fit_scene(width, height, lamps, (x, y, lamp) => bowl_under(lamps[lamp], x, y))
   expect surface.width() == width and surface.height() == height
   expect surface.unknown_count() == 0
@@ -63,7 +102,7 @@ test "a bowl's slopes and color are recovered" (width: Side, height: Side) {
 test "a clean wall gets its true slope and color, however steep, dark or bright it is" {
   // A low shadow threshold keeps the dark coin's samples, which are all under the usual one.
   (color, shadow) = each((bronze, 20), (scaled(white, 0.9), 20), (scaled(bronze, 0.013), 2))
-  lamps = dome(24) + ring(12, -20.0)
+  lamps = spiral(24) + ring(12, -20.0)
   tilts = [0.0, 20.0, 45.0, 65.0, 70.0, 80.0, 86.0]
   surface = fit_scene(
     tilts.size,
@@ -78,8 +117,10 @@ test "a clean wall gets its true slope and color, however steep, dark or bright 
 
   for x, tilt in tilts {
     for turn in 0..6 {
+      (slope_x, slope_y) = wall_slopes(tilt, F64(turn))
       expect surface.pixel(x, turn) is :known(relief)
-        and degrees_from(wall_slopes(tilt, F64(turn)), relief) < 1.5
+        and degrees_between(normal_of(slope_x, slope_y), normal_of(relief.slope_x, relief.slope_y))
+          < 1.5
         and studio.is_near(relief.color, color, 0.03 * color.red)
     }
   }
@@ -90,18 +131,13 @@ fn wall_slopes(tilt: F64, turn: F64) -> (F32, F32) {
   (F32(slope * turn.cos()), F32(slope * turn.sin()))
 }
 
-fn degrees_from(slopes: (F32, F32), relief: Relief) -> F32 {
-  normal = Direction { x: -relief.slope_x, y: -relief.slope_y, z: 1.0 }
-  min(studio.shading(slopes.0, slopes.1, normal), 1.0).acos().to_degrees()
-}
-
 test "every pattern of black shadows and white glints leaves a pixel true or unknown, and counted" {
   // The digits of a pixel's number, in base 3, say what each photograph shows there. The first four
   // lamps stand in two arcs, which the last one shares.
-  lamps = ring(4, 45.0) + [Direction { x: 0.0, y: 0.0, z: 1.0 }]
+  lamps = ring(4, 45.0) + [overhead]
   surface = fit_scene(27, 9, lamps, (x, y, lamp) => match (y * 27 + x) / 3.pow(lamp) % 3 {
     0 => bowl_under(lamps[lamp], 1, 4)
-    1 => scaled(bronze, 0.0)
+    1 => black
     else => scaled(bronze, 3.0)
   })
 
@@ -124,13 +160,6 @@ test "every pattern of black shadows and white glints leaves a pixel true or unk
 
 expect default_thresholds() == Thresholds { shadow: 20, glint: 250, tolerance: 6 }
 
-// Fits one gray pixel, which has each of these levels under one of a ring of lamps.
-fn gray_pixel(levels: [u8], thresholds: Thresholds) -> Pixel {
-  lights = levels.map(level => srgb.decode(level))
-  lamps = ring(levels.size, 45.0)
-  fit_scene(1, 1, lamps, (_, _, lamp) => scaled(white, lights[lamp]), thresholds).pixel(0, 0)
-}
-
 fn is_flat(pixel: Pixel) -> Bool {
   pixel is :known(relief) and relief.slope_x.abs() < 1e-4 and relief.slope_y.abs() < 1e-4
 }
@@ -138,7 +167,7 @@ fn is_flat(pixel: Pixel) -> Bool {
 test "a flat pixel is known from 5 levels over the caller's shadow threshold, up to a glint" {
   (shadow, glint) = each((u8(0), u8(255)), (5, 100), (20, 250), (90, 92), (90, 96), (200, 252))
   for level in 0..256 {
-    pixel = gray_pixel([u8(level); 3], Thresholds { shadow, glint })
+    pixel = gray_pixel(ring(3, 45.0), [u8(level); 3], thresholds: Thresholds { shadow, glint })
     expect if Int(shadow) + 5 <= level < glint { is_flat(pixel) } else { pixel == :unknown }
   }
 }
@@ -146,19 +175,21 @@ test "a flat pixel is known from 5 levels over the caller's shadow threshold, up
 test "the caller's tolerance decides which samples are discarded" {
   (tolerance, direction) = (each(2, 6, 15, 40), each(-1, 1))
   thresholds = Thresholds { tolerance: u8(tolerance) }
+  lamps = ring(24, 45.0)
   var levels = [u8(140); 24]
 
   // A sample that's kept tilts the pixel a little, and one that's discarded leaves it flat.
   levels[0] = u8(140 + direction * tolerance / 2)
-  expect gray_pixel(levels, thresholds) is :known(relief) and relief.slope_x.abs() > 1e-3
+  expect gray_pixel(lamps, levels, none, thresholds) is :known(relief)
+    and relief.slope_x.abs() > 1e-3
 
   levels[0] = u8(140 + direction * tolerance * 2)
-  expect is_flat(gray_pixel(levels, thresholds))
+  expect is_flat(gray_pixel(lamps, levels, none, thresholds))
 }
 
 test "among four samples, one has to be about four tolerances off to be noticed" {
-  expect gray_pixel([160, 140, 140, 140], Thresholds {}) is :known(_)
-  expect gray_pixel([170, 140, 140, 140], Thresholds {}) == :unknown
+  expect gray_pixel(ring(4, 45.0), [160, 140, 140, 140]) is :known(_)
+  expect gray_pixel(ring(4, 45.0), [170, 140, 140, 140]) == :unknown
 }
 
 test "a faint glow that's the same from every side gives no relief" {
@@ -194,7 +225,7 @@ test "a lamp's second photograph only counts where its first is unusable" {
 }
 
 test "with two photographs, every pixel is unknown" {
-  lamps = dome(2)
+  lamps = spiral(2)
   expect fit_scene(3, 4, lamps, (x, y, lamp) => bowl_under(lamps[lamp], x, y)).unknown_count() == 12
 }
 
@@ -205,7 +236,7 @@ test "a hundred lamps in one arc leave every pixel unknown, without a long searc
 }
 
 test "there's no limit on the number of photographs" {
-  lamps = dome(700)
+  lamps = spiral(700)
   surface = fit_scene(1, 1, lamps, (x, y, lamp) => {
     scaled(bowl_under(lamps[lamp], x, y), if lamp % 4 == 0 { 0.3 } else { 1.0 })
   })
@@ -214,38 +245,19 @@ test "there's no limit on the number of photographs" {
 }
 
 test "a position beyond the edge is outside" {
-  lamps = dome(4)
+  lamps = spiral(4)
   surface = fit_scene(3, 2, lamps, (x, y, lamp) => bowl_under(lamps[lamp], x, y))
   (x, y) = each((-1, 0), (0, -1), (3, 0), (0, 2), (Int.max_value(), Int.min_value()))
   expect surface.pixel(x, y) == :outside
 }
 
-const case_lamps = [
+const three_sides: List<Direction> = [
   Direction { x: 1.0, y: 0.0, z: 1.0 },
   Direction { x: -1.0, y: 0.0, z: 1.0 },
   Direction { x: 0.0, y: 1.0, z: 1.0 },
-  Direction { x: 0.0, y: -1.0, z: 1.0 },
 ]
 
-const one_pixel = Layout { width: 1, height: 1, stride: 3, format: :rgb }
-
-// Gray pixels, which have these levels.
-fn gray(levels: [u8]) -> List<u8> { levels.flat_map(level => [level; 3]) }
-
-// Makes a photograph of each column of rgb pixels, under the next of `case_lamps`.
-fn column_photos(columns: [List<u8>]) -> List<Photo> {
-  var photos = List<Photo>()
-  for i in 0..columns.size {
-    layout = Layout { ..one_pixel, height: columns[i].size / 3 }
-    photos.push(Photo { pixels: columns[i], layout, light: case_lamps[i] })
-  }
-
-  photos
-}
-
-fn fit_in_room(columns: [List<u8>], pixels: [u8], layout: Layout = one_pixel) -> Surface {
-  Surface.fit_with_room(column_photos(columns), RoomPicture { pixels, layout }, Thresholds {})
-}
+const four_sides: List<Direction> = three_sides + [Direction { x: 0.0, y: -1.0, z: 1.0 }]
 
 // Whether a pixel has this slope to the right, none downward, and this much of each channel.
 fn is_gray_slope(pixel: Pixel, slope_x: F32, color: F32) -> Bool {
@@ -255,99 +267,83 @@ fn is_gray_slope(pixel: Pixel, slope_x: F32, color: F32) -> Bool {
     and studio.is_near(relief.color, scaled(white, color), 0.01)
 }
 
-const room_lit_slope: List<List<u8>> = [gray([139]), gray([199]), gray([173])]
-
 test "the room's light flattens and brightens a slope, unless it's taken out" {
-  expect is_gray_slope(fit_in_room(room_lit_slope, gray([89])).pixel(0, 0), 0.5, 0.5)
-
-  surface = Surface.fit(column_photos(room_lit_slope), Thresholds {})
-  expect is_gray_slope(surface.pixel(0, 0), 0.38, 0.63)
+  expect is_gray_slope(gray_pixel(three_sides, [139, 199, 173], room: 89), 0.5, 0.5)
+  expect is_gray_slope(gray_pixel(three_sides, [139, 199, 173]), 0.38, 0.63)
 }
 
 test "the room's light is taken from each channel, in the room picture's own byte order" {
   photographed: List<u8> = [194, 179, 160]
   (format, size) = each((Format.rgb, 3), (Format.bgra, 4))
-  room: List<u8> = if format is :rgb { [120, 89, 0] } else { [0, 89, 120, 255] }
-  layout = Layout { ..one_pixel, stride: size, format }
-  expect is_gray_slope(
-    fit_in_room(List.filled(3, photographed), room, layout).pixel(0, 0),
-    0.0,
-    0.5,
-  )
+  pixels: List<u8> = if format is :rgb { [120, 89, 0] } else { [0, 89, 120, 255] }
+  room = RoomPicture { pixels, layout: Layout { ..one_pixel, stride: size, format } }
+  surface = fit_pictures(three_sides, List.filled(3, photographed), one_pixel, room)
+  expect is_gray_slope(surface.pixel(0, 0), 0.0, 0.5)
 }
 
 test "the room's light is taken from each pixel, past the room picture's own padding" {
-  room = gray([89]) + [u8(255); 5] + gray([40])
-  columns = [gray([139, 117]), gray([199, 187]), gray([173, 157])]
-  surface = fit_in_room(columns, room, Layout { ..one_pixel, height: 2, stride: 8 })
+  column = Layout { ..one_pixel, height: 2 }
+  pixels = gray_bytes([89]) + [u8(255); 5] + gray_bytes([40])
+  room = RoomPicture { pixels, layout: Layout { ..column, stride: 8 } }
+  pictures = [gray_bytes([139, 117]), gray_bytes([199, 187]), gray_bytes([173, 157])]
+  surface = fit_pictures(three_sides, pictures, column, room)
   expect is_gray_slope(surface.pixel(0, each(0, 1)), 0.5, 0.5)
-  expect room == [89, 89, 89, 255, 255, 255, 255, 255, 40, 40, 40]
+  expect pixels == [89, 89, 89, 255, 255, 255, 255, 255, 40, 40, 40]
 }
 
 test "a sample that only the room lit is a shadow, and one that's cut off at white is still a glint" {
-  fourth = gray([each(u8(87), u8(250), u8(255))])
-  expect is_gray_slope(fit_in_room(room_lit_slope + [fourth], gray([89])).pixel(0, 0), 0.5, 0.5)
+  fourth = each(u8(87), u8(250), u8(255))
+  expect is_gray_slope(gray_pixel(four_sides, [139, 199, 173, fourth], room: 89), 0.5, 0.5)
 }
 
 test "what's left of a sample has to be above the shadow threshold" {
-  faint = fit_in_room(List.filled(3, gray([91])), gray([89]))
-  expect faint.pixel(0, 0) == :unknown and faint.unknown_count() == 1
-
-  dim = fit_in_room(List.filled(3, gray([95])), gray([89]))
-  expect is_gray_slope(dim.pixel(0, 0), 0.0, 0.02) and dim.unknown_count() == 0
+  expect gray_pixel(three_sides, [91, 91, 91], room: 89) == :unknown
+  expect is_gray_slope(gray_pixel(three_sides, [95, 95, 95], room: 89), 0.0, 0.02)
 }
 
 test "nothing is left in a channel where the room picture is the brighter" {
   photographed: List<u8> = [179, 60, 179]
-  expect fit_in_room(List.filled(3, photographed), [89, 200, 89]).pixel(0, 0) is :known(relief)
+  pixels: List<u8> = [89, 200, 89]
+  surface = fit_pictures(three_sides, List.filled(3, photographed), one_pixel, RoomPicture {
+    pixels,
+    layout: one_pixel,
+  })
+
+  expect surface.pixel(0, 0) is :known(relief)
     and relief.color.green == 0.0
     and studio.is_near(relief.color, Color { red: 0.5, green: 0.0, blue: 0.5 }, 0.01)
 }
 
+const good_pictures: List<List<u8>> = [gray_bytes([139]), gray_bytes([199]), gray_bytes([173])]
+const two_pixels = gray_bytes([89, 89])
+const wide = Layout { ..one_pixel, width: 2, stride: 6 }
+
 test "a room picture that doesn't fit is refused, and the reason names it" {
-  (photos, pair) = (room_lit_slope, gray([89, 89]))
-  (wide, tall) = (Layout { ..one_pixel, width: 2, stride: 6 }, Layout { ..one_pixel, height: 2 })
-  (empty, cramped) = (Layout { ..one_pixel, width: 0 }, Layout { ..one_pixel, format: :rgba })
-  expect fit_in_room(photos, pair, each(wide, tall)) fails :bad_room(:different_size)
-  expect fit_in_room(photos, [89, 89]) fails :bad_room(:buffer_too_small)
-  expect fit_in_room(photos, pair, empty) fails :bad_room(:no_pixels)
-  expect fit_in_room(photos, pair, cramped) fails :bad_room(:stride_too_small)
+  (layout, size, reason) = each(
+    (wide, 6, BadLayout.different_size),
+    (Layout { ..one_pixel, height: 2 }, 6, BadLayout.different_size),
+    (one_pixel, 2, BadLayout.buffer_too_small),
+    (Layout { ..one_pixel, width: 0 }, 6, BadLayout.no_pixels),
+    (Layout { ..one_pixel, format: :rgba }, 6, BadLayout.stride_too_small),
+  )
+
+  room = RoomPicture { pixels: two_pixels[..size], layout }
+  expect fit_pictures(three_sides, good_pictures, one_pixel, room) fails :bad_room(reason)
 }
 
 test "a room picture isn't one of the photographs, and isn't blamed for them" {
-  expect fit_in_room([], gray([89])) fails :no_photos
-  expect fit_in_room(room_lit_slope[..2], gray([89])).unknown_count() == 1
-  expect fit_in_room([gray([]), gray([139])], gray([89])) fails :bad_photo(_)
+  room = RoomPicture { pixels: two_pixels[..3], layout: one_pixel }
+  expect fit_pictures([], [], one_pixel, room) fails :no_photos
+  expect gray_pixel(three_sides[..2], [139, 199], room: 89) == :unknown
+
+  empty = Layout { ..one_pixel, height: 0 }
+  expect fit_pictures(three_sides, good_pictures, empty, room) fails :bad_photo(_)
 }
 
 test "a light that points nowhere is refused before a room picture that doesn't fit" {
-  pixels = gray([139])
-  var photos = List<Photo>()
-  for light in [case_lamps[0], Direction { x: 0.0, y: 0.0, z: 0.0 }, case_lamps[2]] {
-    photos.push(Photo { pixels, layout: one_pixel, light })
-  }
-
-  pair = gray([89, 89])
-  room = RoomPicture { pixels: pair, layout: Layout { ..one_pixel, width: 2, stride: 6 } }
-  expect Surface.fit_with_room(photos, room, Thresholds {}) fails :bad_light(1)
-}
-
-// Fits one gray pixel, which has each of these levels under the lamp in the same place.
-fn fit_grays(
-  lamps: [Direction],
-  levels: [u8],
-  room: u8? = none,
-  thresholds: Thresholds = Thresholds {},
-) -> Surface {
-  pixels = gray(levels)
-  var photos = List<Photo>()
-  for i, light in lamps {
-    photos.push(Photo { pixels: pixels[3 * i..3 * i + 3], layout: one_pixel, light })
-  }
-
-  level = room else return Surface.fit(photos, thresholds)
-  stray = gray([level])
-  Surface.fit_with_room(photos, RoomPicture { pixels: stray, layout: one_pixel }, thresholds)
+  lamps = [three_sides[0], Direction { x: 0.0, y: 0.0, z: 0.0 }, three_sides[2]]
+  room = RoomPicture { pixels: two_pixels, layout: wide }
+  expect fit_pictures(lamps, good_pictures, one_pixel, room) fails :bad_light(1)
 }
 
 test "noise in any three photographs gives no relief where no lamp reaches" {
@@ -358,41 +354,35 @@ test "noise in any three photographs gives no relief where no lamp reaches" {
     for second in 0..third {
       for first in 0..second {
         levels = List.filled_by(24, i => if [first, second, third].has(i) { noisy } else { quiet })
-        surface = fit_grays(lamps, levels, room)
-        expect surface.pixel(0, 0) == :unknown and surface.unknown_count() == 1
+        expect gray_pixel(lamps, levels, room) == :unknown
       }
     }
   }
 }
 
-fn under_three_lamps(levels: [u8], room: u8? = none) -> Pixel {
-  fit_grays(case_lamps[..3], levels, room).pixel(0, 0)
-}
-
 test "a slope needs three samples that are 5 levels above the shadow threshold and the room" {
-  expect under_three_lamps([24, 24, 24]) == :unknown
-  expect is_gray_slope(under_three_lamps([25, 25, 25]), 0.0, 0.01)
-  expect under_three_lamps([144, 144, 144], 140) == :unknown
-  expect is_gray_slope(under_three_lamps([145, 145, 145], 140), 0.0, 0.03)
-  expect under_three_lamps([117, 187, 22]) == :unknown
+  expect gray_pixel(three_sides, [24, 24, 24]) == :unknown
+  expect is_gray_slope(gray_pixel(three_sides, [25, 25, 25]), 0.0, 0.01)
+  expect gray_pixel(three_sides, [144, 144, 144], room: 140) == :unknown
+  expect is_gray_slope(gray_pixel(three_sides, [145, 145, 145], room: 140), 0.0, 0.03)
+  expect gray_pixel(three_sides, [117, 187, 22]) == :unknown
 }
 
 test "a faint sample still takes part in the fit" {
-  expect is_flat(under_three_lamps([30, 30, 30]))
-  expect fit_grays(case_lamps, [30, 30, 30, 24]).pixel(0, 0) is :known(relief)
-    and relief.slope_y < -0.1
+  expect is_flat(gray_pixel(three_sides, [30, 30, 30]))
+  expect gray_pixel(four_sides, [30, 30, 30, 24]) is :known(relief) and relief.slope_y < -0.1
 }
 
 test "a repeated lamp's first usable sample is the one that counts, even if it's faint" {
-  lamps = case_lamps[..1] + case_lamps[..3]
-  expect fit_grays(lamps, [22, 30, 30, 30]).pixel(0, 0) == :unknown
-  expect is_gray_slope(fit_grays(lamps, [20, 30, 30, 30]).pixel(0, 0), 0.0, 0.02)
-  expect is_gray_slope(fit_grays(lamps, [30, 22, 30, 30]).pixel(0, 0), 0.0, 0.02)
+  lamps = three_sides[..1] + three_sides
+  expect gray_pixel(lamps, [22, 30, 30, 30]) == :unknown
+  expect is_gray_slope(gray_pixel(lamps, [20, 30, 30, 30]), 0.0, 0.02)
+  expect is_gray_slope(gray_pixel(lamps, [30, 22, 30, 30]), 0.0, 0.02)
 }
 
 test "a very low ring is too near the table's plane" {
-  expect fit_grays(ring(12, 4.0), [u8(52); 12]).pixel(0, 0) == :unknown
-  expect is_gray_slope(fit_grays(ring(12, 5.0), [u8(59); 12]).pixel(0, 0), 0.0, 0.5)
+  expect gray_pixel(ring(12, 4.0), [u8(52); 12]) == :unknown
+  expect is_gray_slope(gray_pixel(ring(12, 5.0), [u8(59); 12]), 0.0, 0.5)
 }
 
 test "six samples under a sheen are believed until over two thirds as many bright ones agree" {
@@ -400,8 +390,8 @@ test "six samples under a sheen are believed until over two thirds as many brigh
   low = List.filled(6, u8(80))
   four_agree: List<u8> = [245, 180, 245, 180, 245, 180, 245, 180]
   five_agree: List<u8> = [245, 245, 245, 180, 245, 180, 245, 180]
-  expect is_gray_slope(fit_grays(lamps, low + four_agree).pixel(0, 0), 0.0, 0.23)
-  expect fit_grays(lamps, low + five_agree).pixel(0, 0) == :unknown
+  expect is_gray_slope(gray_pixel(lamps, low + four_agree), 0.0, 0.23)
+  expect gray_pixel(lamps, low + five_agree) == :unknown
 }
 
 test "high lamps that share a sheen don't outvote the low ones" {
@@ -410,32 +400,26 @@ test "high lamps that share a sheen don't outvote the low ones" {
     + ring(16, 80.0)
   low: List<u8> = [62, 71, 85, 92, 85, 71, 100, 108, 115, 115, 108, 100]
   high: List<u8> = [199, 200, 201, 204, 208, 211, 215, 217, 218, 217, 215, 211, 208, 204, 201, 200]
-  expect is_gray_slope(fit_grays(lamps[..12], low).pixel(0, 0), 0.1, 0.3)
+  expect is_gray_slope(gray_pixel(lamps[..12], low), 0.1, 0.3)
 
-  pixel = fit_grays(lamps, low + high).pixel(0, 0)
+  pixel = gray_pixel(lamps, low + high)
   expect pixel == :unknown or is_gray_slope(pixel, 0.1, 0.3)
 }
 
 test "in a pit, a minority of shadows doesn't outvote the clean photographs" {
   shadow = each(u8(20), u8(21), u8(25))
   clean: List<u8> = [151, 153, 158, 165, 172, 178, 182, 183, 182, 178, 172, 165, 158, 153]
-  pixel = fit_grays(ring(10, 20.0) + ring(14, 55.0), List.filled(10, shadow) + clean).pixel(0, 0)
+  pixel = gray_pixel(ring(10, 20.0) + ring(14, 55.0), List.filled(10, shadow) + clean)
   expect is_gray_slope(pixel, 0.3, 0.5) or (shadow > 20 and pixel == :unknown)
 }
 
-const white = Color { red: 1.0, green: 1.0, blue: 1.0 }
-const marker = Levels { red: 1, green: 2, blue: 3 }
 const untouched = u8(0xA5)
-
-fn matte(lamps: [Lamp]) -> Lighting {
-  Lighting { lamps, ambient: scaled(white, 0.0), shine: 0.0, unknown_color: marker }
-}
 
 // A row of bowls, in which every seventh pixel is a pit that only two lamps reach.
 fn pitted_bowls(width: Size, height: Size) -> Surface {
-  lamps = dome(6)
+  lamps = spiral(6)
   fit_scene(width, height, lamps, (x, y, lamp) => {
-    if is_pit(x, y) and lamp >= 2 { scaled(bronze, 0.0) } else { bowl_under(lamps[lamp], x % 5, y) }
+    if is_pit(x, y) and lamp >= 2 { black } else { bowl_under(lamps[lamp], x % 5, y) }
   })
 }
 
@@ -499,7 +483,7 @@ fn random_color(edit rng: random.Rng, limit: F64) -> Color {
 
 // The level of one channel of a known pixel, worked out from the pixel's reported relief.
 fn modeled_level(relief: Relief, lighting: Lighting, channel: fn(Color) -> F32) -> F32 {
-  exact_level(modeled_light(relief, lighting, channel))
+  F32(exact_level(F64(modeled_light(relief, lighting, channel))))
 }
 
 fn modeled_light(relief: Relief, lighting: Lighting, channel: fn(Color) -> F32) -> F32 {
@@ -511,10 +495,6 @@ fn modeled_light(relief: Relief, lighting: Lighting, channel: fn(Color) -> F32) 
   }
 
   min(light * channel(color), 1.0)
-}
-
-fn exact_level(light: F32) -> F32 {
-  255.0 * if light <= 0.0031308 { 12.92 * light } else { 1.055 * light.pow(1.0 / 2.4) - 0.055 }
 }
 
 // Some of these are below the table, and some are bright enough to be cut off at white.
@@ -614,13 +594,10 @@ const u = -1
 const b = -2
 
 // A flat surface that shows these levels under ambient light, row by row.
-fn grays(width: Size, levels: [Int]) -> Surface {
+fn flat_surface(width: Size, levels: [Int]) -> Surface {
   surface_of(width, levels.size / width, (x, y) => {
     level = try u8.of(levels[y * width + x])
-    fitting.Facet {
-      normal: Direction { x: 0.0, y: 0.0, z: 1.0 },
-      color: scaled(white, srgb.decode(level)),
-    }
+    fitting.Facet { normal: overhead, color: scaled(white, srgb.decode(level)) }
   })
 }
 
@@ -644,7 +621,7 @@ fn Surface.picture(
   frame.chunks(3).map(pixel => Levels { red: pixel[0], green: pixel[1], blue: pixel[2] })
 }
 
-fn Surface.grays_in(
+fn Surface.levels_in(
   self,
   view: View,
   width: Size,
@@ -660,13 +637,13 @@ fn Surface.grays_in(
 }
 
 test "a close view is smooth, and mixes light and not levels" {
-  expect grays(2, [60, 200]).grays_in(view_of(1.0, 0.5, 4.0), 8, 1)
+  expect flat_surface(2, [60, 200]).levels_in(view_of(1.0, 0.5, 4.0), 8, 1)
     == [60, 60, 94, 136, 165, 189, 200, 200]
 }
 
 test "unknown pixels and the background have sharp edges, where a touch finds them" {
-  (surface, view) = (grays(3, [60, u, 200]), view_of(1.5, 0.5, 2.0))
-  expect surface.grays_in(view, 8, 1) == [b, 60, 60, u, u, 200, 200, b]
+  (surface, view) = (flat_surface(3, [60, u, 200]), view_of(1.5, 0.5, 2.0))
+  expect surface.levels_in(view, 8, 1) == [b, 60, 60, u, u, 200, 200, b]
   columns: List<Size?> = [none, 0, 0, 1, 1, 2, 2, none]
   for at, column in columns {
     expect surface.pixel_under(view, 8, 1, at, 0) == column.map(x => Position { x, y: 0 })
@@ -674,8 +651,8 @@ test "unknown pixels and the background have sharp edges, where a touch finds th
 }
 
 test "a distant view takes the mean of the known pixels" {
-  (surface, view) = (grays(4, [60, 200, 200, 200, u, 200, 200, u]), view_of(2.0, 1.0, 0.5))
-  expect surface.grays_in(view, 2, 1) == [170, u]
+  (surface, view) = (flat_surface(4, [60, 200, 200, 200, u, 200, 200, u]), view_of(2.0, 1.0, 0.5))
+  expect surface.levels_in(view, 2, 1) == [170, u]
   expect surface.pixel_under(view, 2, 1, 0, 0) == Position { x: 1, y: 1 }
   expect surface.pixel_under(view, 2, 1, 1, 0) == Position { x: 3, y: 1 }
 }
@@ -687,21 +664,22 @@ test "a wall that's nearly edge on counts in full in a view" {
     Direction { x: -1.0, y: -1.0, z: 0.0 },
   ]
 
-  surface = fit_grays(lamps, [164, 160, 160])
+  surface =
+    fit_pictures(lamps, [gray_bytes([164]), gray_bytes([160]), gray_bytes([160])], one_pixel)
   expect surface.pixel(0, 0) is :known(relief)
-    and degrees_from((0.0, 0.0), relief).is_near(87.0, 0.5)
+    and degrees_between(overhead, normal_of(relief.slope_x, relief.slope_y)).is_near(87.0, 0.5)
     and studio.is_near(relief.color, scaled(white, 0.5), 0.01)
 
   side = each(1, 3)
   view = surface.whole_view(side, side, backdrop)
-  expect surface.grays_in(view, side, side).all(level => level is 187 | 188)
+  expect surface.levels_in(view, side, side).all(level => level is 187 | 188)
 }
 
 test "a view turns clockwise" {
-  surface = grays(3, [60, 128, 200])
-  expect surface.grays_in(view_of(1.5, 0.5, 1.0, 90.0), 1, 3) == [60, 128, 200]
-  expect surface.grays_in(view_of(1.5, 0.5, 1.0, each(-90.0, 270.0)), 1, 3) == [200, 128, 60]
-  expect surface.grays_in(view_of(1.5, 0.5, 1.0, 45.0), 3, 3) == [60, b, b, b, 128, b, b, b, 200]
+  surface = flat_surface(3, [60, 128, 200])
+  expect surface.levels_in(view_of(1.5, 0.5, 1.0, 90.0), 1, 3) == [60, 128, 200]
+  expect surface.levels_in(view_of(1.5, 0.5, 1.0, each(-90.0, 270.0)), 1, 3) == [200, 128, 60]
+  expect surface.levels_in(view_of(1.5, 0.5, 1.0, 45.0), 3, 3) == [60, b, b, b, 128, b, b, b, 200]
 }
 
 test "lamps stay with the screen" {
@@ -711,23 +689,23 @@ test "lamps stay with the screen" {
   (direction, turn, level) =
     each((left, 0.0, 188), (left, 90.0, 137), (left, 180.0, 0), (top, 0.0, 137), (top, 90.0, 188))
   lamps = [Lamp { direction, color: white }]
-  expect surface.grays_in(view_of(0.5, 0.5, 1.0, turn), 1, 1, matte(lamps)) == [level]
+  expect surface.levels_in(view_of(0.5, 0.5, 1.0, turn), 1, 1, matte(lamps)) == [level]
 }
 
 test "extreme views are drawn" {
-  surface = grays(3, [60, 128, 200])
-  expect surface.grays_in(view_of(1.5, 0.5, each(1e-30, 5e-324)), 3, 1) == [b, 144, b]
-  expect surface.grays_in(view_of(1.5, 0.5, each(1e30, F64.max_value())), 3, 1) == [128, 128, 128]
-  expect surface.grays_in(view_of(each(1e30, F64.min_value()), 0.5, 1.0), 3, 1) == [b, b, b]
+  surface = flat_surface(3, [60, 128, 200])
+  expect surface.levels_in(view_of(1.5, 0.5, each(1e-30, 5e-324)), 3, 1) == [b, 144, b]
+  expect surface.levels_in(view_of(1.5, 0.5, each(1e30, F64.max_value())), 3, 1) == [128, 128, 128]
+  expect surface.levels_in(view_of(each(1e30, F64.min_value()), 0.5, 1.0), 3, 1) == [b, b, b]
 }
 
 test "light is cut off at white before the mean is taken" {
   bright = Lighting { ..ambient_only, ambient: scaled(white, each(F32(2.0), F32.max_value())) }
-  expect grays(2, [0, 255]).grays_in(view_of(1.0, 0.5, 0.5), 1, 1, bright) == [188]
+  expect flat_surface(2, [0, 255]).levels_in(view_of(1.0, 0.5, 0.5), 1, 1, bright) == [188]
 }
 
 test "a view that's refused changes nothing" {
-  (surface, view) = (grays(3, [60, 128, 200]), view_of(1.5, 0.5, 1.0))
+  (surface, view) = (flat_surface(3, [60, 128, 200]), view_of(1.5, 0.5, 1.0))
   layout = Layout { width: 2, height: 2, stride: 8, format: :rgba }
   var frame = List.filled(16, untouched)
   (bad_view, reason) = each(
@@ -755,7 +733,7 @@ test "a view in a window is opaque, background included, and leaves the rest of 
   // The screen is 7 x 4, and the window is 5 x 2 with one pixel around it.
   var screen = List.filled(7 * 4 * 4, untouched)
   window = Layout { width: 5, height: 2, stride: 7 * 4, format: :bgra }
-  grays(3, [60, u, 200])
+  flat_surface(3, [60, u, 200])
     .render_view(view_of(1.5, 1.0, 1.0), ambient_only, window, edit screen[8 * 4..])
 
   (kept, empty) = ([untouched; 4], [u8(7), 8, 9, 255])
@@ -835,7 +813,7 @@ fn Surface.modeled_mean(
     }
   }
 
-  exact_level(F32(light / area))
+  F32(exact_level(light / area))
 }
 
 fn overlap(pixel: Int, start: F64, side: F64) -> F64 {
@@ -911,10 +889,10 @@ test "a view has no seams between its tiles, whether or not they fit in a patch"
 }
 
 test "a square that starts just before an edge keeps its weights" {
-  (surface, hair) = (grays(2, [60, 200]), each(1e-15, 1e-9, 1e-7))
+  (surface, hair) = (flat_surface(2, [60, 200]), each(1e-15, 1e-9, 1e-7))
   center_y = each(0.5, 0.5 - hair)
-  expect surface.grays_in(view_of(1.5 - hair, center_y, 1.0), 3, 1) == [60, 200, b]
-  expect surface.grays_in(view_of(1.5 - hair, center_y, 1.0, 180.0), 3, 1) == [b, 200, 60]
+  expect surface.levels_in(view_of(1.5 - hair, center_y, 1.0), 3, 1) == [60, 200, b]
+  expect surface.levels_in(view_of(1.5 - hair, center_y, 1.0, 180.0), 3, 1) == [b, 200, 60]
 }
 
 test "any finite view is drawn, with each flat color just where a touch says" (
@@ -925,13 +903,14 @@ test "any finite view is drawn, with each flat color just where a touch says" (
   width: Side,
   height: Side,
 ) {
-  (surface, view) = (grays(3, [60, u, 200, 128, 128, u]), view_of(center_x, center_y, zoom, turn))
+  (surface, view) =
+    (flat_surface(3, [60, u, 200, 128, 128, u]), view_of(center_x, center_y, zoom, turn))
   if not ([center_x, center_y, zoom, turn].all(number => number.is_finite()) and zoom > 0.0) {
     expect surface.picture(view, ambient_only, width, height) fails :bad_view(_)
     return
   }
 
-  for at, level in surface.grays_in(view, width, height) {
+  for at, level in surface.levels_in(view, width, height) {
     expect match surface.pixel_under(view, width, height, at % width, at / width) {
       none => level == b
       some(under) if surface.pixel(under.x, under.y) is :unknown => level == u

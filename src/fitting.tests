@@ -1,5 +1,7 @@
 import random
-import ./studio { arc, bronze, dome, lamp_at, ring, sample_of, scaled, shading }
+import ./studio {
+  arc, bronze, degrees_between, lamp_at, normal_of, ring, sample_of, scaled, shading, spiral,
+}
 
 type Tenths = Int where -4 <= it <= 4
 
@@ -17,7 +19,7 @@ fn is_bronze_at(found: Facet?, slope_x: F32, slope_y: F32) -> Bool {
 
 test "clean samples give the true slope and color" (x: Tenths, y: Tenths) {
   (slope_x, slope_y) = (F32(x) / 10.0, F32(y) / 10.0)
-  for lamps in [ring(3, 45.0), ring(3, 78.0), ring(4, 45.0), ring(12, 20.0), dome(100)] {
+  for lamps in [ring(3, 45.0), ring(3, 78.0), ring(4, 45.0), ring(12, 20.0), spiral(100)] {
     expect is_bronze_at(fitted(bronze_samples(lamps, slope_x, slope_y)), slope_x, slope_y)
   }
 }
@@ -29,7 +31,7 @@ test "three lamps that are 9 degrees from the camera are too near one plane" {
 test "a wall is known up to a tilt of about 89 degrees" {
   (tilt, turn) = (each(60.0, 70.0, 80.0, 88.7, 89.0, 89.9), each(0.0, 2.0, 4.0))
   slope = tilt.to_radians().tan()
-  found = fitted(bronze_samples(dome(24), F32(slope * turn.cos()), F32(slope * turn.sin())))
+  found = fitted(bronze_samples(spiral(24), F32(slope * turn.cos()), F32(slope * turn.sin())))
   if tilt < 89.0 {
     expect found is some(Facet { normal, color })
       and F64(normal.z).acos().to_degrees().is_near(tilt, 0.01)
@@ -78,7 +80,8 @@ test "noise rarely bends the relief under an arc of lamps, however much it wobbl
       sample_of(lamp, scaled(color, F32((1.0 + noise).pow(2.0))))
     })
 
-    if fitted(samples) is some(facet) and degrees_off(facet, slope_x, slope_y) > 10.0 {
+    if fitted(samples) is some(facet)
+        and degrees_between(facet.normal, normal_of(slope_x, slope_y)) > 10.0 {
       bent_count += 1
     }
   }
@@ -103,7 +106,7 @@ fn spoiled_samples(lamps: [Direction], spoiled: [Int], factor: F32) -> List<Samp
 
 test "a clearly lit sample that's discarded doesn't count toward the three" {
   clearly_lit_count = each(3, 4)
-  var samples = spoiled_samples(dome(12), [0], 1.9)
+  var samples = spoiled_samples(spiral(12), [0], 1.9)
   for edit sample in samples[clearly_lit_count..] { sample.is_clearly_lit = false }
   found = fit(edit samples)
   expect if clearly_lit_count == 3 {
@@ -136,7 +139,7 @@ test "a glint or a shadow that covers neighboring lamps is discarded" {
 test "a long run of shadows is discarded wherever it is in a large stack" {
   (count, first) = (each(100, 600), each(0, 1, 2))
   spoiled = List.filled_by(count / 3, i => first * count / 3 + i)
-  expect is_bronze_at(fitted(spoiled_samples(dome(count), spoiled, 0.3)), 0.1, 0.2)
+  expect is_bronze_at(fitted(spoiled_samples(spiral(count), spoiled, 0.3)), 0.1, 0.2)
 }
 
 test "shadows in under half of the samples never give a dark spot" (seed: u32) {
@@ -146,7 +149,7 @@ test "shadows in under half of the samples never give a dark spot" (seed: u32) {
     shadowed = rng.between(1, (count - 1) / 2)
     (low, high) = (10.0 + 15.0 * rng.float(), 45.0 + 20.0 * rng.float())
     lamps = if rng.chance(0.5) {
-      dome(count)
+      spiral(count)
     } else {
       ring(shadowed, low) + ring(count - shadowed, high)
     }
@@ -200,7 +203,7 @@ test "a glint from one of the few lamps that stand beside an arc is discarded" {
 
 test "noise within the tolerance costs no samples when a glint is discarded" {
   var rng = random.new(each(0..50))
-  lamps = dome(24)
+  lamps = spiral(24)
   var samples = List.filled_by(lamps.size, i => {
     factor = if i == 7 { 1.9 } else { 0.95 + 0.1 * rng.float() }
     sample_of(lamps[i], scaled(bronze, shading(0.1, 0.2, lamps[i]) * F32(factor)))
@@ -231,7 +234,7 @@ test "a glint that only its opposite lamp could expose leaves the pixel unknown"
 
 test "two spoiled neighbors among six never bend the relief" {
   // Two shadows on one side look just like two glints on the other, on a steeper facet.
-  lamps = each(ring(6, 45.0), dome(6))
+  lamps = each(ring(6, 45.0), spiral(6))
   for start in 0..6 {
     for factor in [F32(0.2), 0.3, 0.5, 1.6, 1.9, 2.4] {
       found = fitted(spoiled_samples(lamps, [start, (start + 1) % 6], factor))
@@ -249,12 +252,12 @@ test "one soft shadow among five or six uneven lamps isn't taken for a glint els
 }
 
 test "four samples of six are enough if no other four agree" {
-  expect is_bronze_at(fitted(spoiled_samples(dome(6), [0, 2], 1.9)), 0.1, 0.2)
+  expect is_bronze_at(fitted(spoiled_samples(spiral(6), [0, 2], 1.9)), 0.1, 0.2)
 }
 
 fn noise_samples(count: Size, seed: Int) -> List<Sample> {
   var rng = random.new(seed)
-  dome(count).map(lamp => sample_of(lamp, scaled(bronze, F32(0.05 + 1.9 * rng.float()))))
+  spiral(count).map(lamp => sample_of(lamp, scaled(bronze, F32(0.05 + 1.9 * rng.float()))))
 }
 
 test "samples that have nothing in common give no relief" (seed: u16) {
@@ -275,7 +278,7 @@ test "noise rarely gives relief, however many photographs there are" {
 }
 
 test "a matte surface is found beneath a sheen that brightens most of its samples" {
-  lamps = dome(48)
+  lamps = spiral(48)
   samples = List.filled_by(48, i => {
     sheen = if i < 20 { F32(0.0) } else { 0.3 + F32(i * 7 % 11) / 10.0 }
     sample_of(lamps[i], scaled(bronze, shading(0.1, 0.2, lamps[i]) + sheen))
@@ -288,7 +291,7 @@ test "it takes six samples to show the surface beneath a sheen" {
   // These amounts are too uneven for the samples that have them to agree on any slope.
   sheen = [F32(0.4), 2.5, 0.7, 1.2, 3.0, 1.8, 0.3]
   matte_count = each(4..=7)
-  lamps = dome(matte_count + sheen.size)
+  lamps = spiral(matte_count + sheen.size)
   found = fitted(List.filled_by(lamps.size, i => {
     extra = if i < matte_count { F32(0.0) } else { sheen[i - matte_count] }
     sample_of(lamps[i], scaled(bronze, shading(0.1, 0.2, lamps[i]) + extra))
@@ -308,18 +311,15 @@ fn satin_sample(lamp: Direction, slope_x: F32, slope_y: F32, strength: F32) -> S
   })
 }
 
-fn degrees_off(facet: Facet, slope_x: F32, slope_y: F32) -> F32 {
-  min(shading(slope_x, slope_y, facet.normal), 1.0).acos().to_degrees()
-}
-
 test "adding high lamps to a good stack rarely bends a satin facet" {
   // The photographs can't always settle it, so this limits how many good pixels go wrong.
   var rng = random.new(1), good_count = 0, bent_count = 0
   for _ in 0..1000 {
     (slope_x, slope_y) = (F32(0.2 * rng.normal()), F32(0.2 * rng.normal()))
     strength = F32(0.2 + 0.3 * rng.float())
-    low = dome(rng.between(12, 32)).map(lamp => satin_sample(lamp, slope_x, slope_y, strength))
-    if not (fitted(low) is some(before) and degrees_off(before, slope_x, slope_y) < 5.0) {
+    low = spiral(rng.between(12, 32)).map(lamp => satin_sample(lamp, slope_x, slope_y, strength))
+    if not (fitted(low) is some(before)
+        and degrees_between(before.normal, normal_of(slope_x, slope_y)) < 5.0) {
       continue
     }
 
@@ -328,7 +328,8 @@ test "adding high lamps to a good stack rarely bends a satin facet" {
     high =
       List.filled_by(rng.between(8, 40), _ => lamp_at(6.3 * rng.float(), 70.0 + 15.0 * rng.float()))
     all = low + high.map(lamp => satin_sample(lamp, slope_x, slope_y, strength))
-    if fitted(all) is some(after) and degrees_off(after, slope_x, slope_y) > 10.0 {
+    if fitted(all) is some(after)
+        and degrees_between(after.normal, normal_of(slope_x, slope_y)) > 10.0 {
       bent_count += 1
     }
   }
@@ -338,7 +339,7 @@ test "adding high lamps to a good stack rarely bends a satin facet" {
 
 test "the order of up to ten noisy samples doesn't matter" {
   var rng = random.new(each(0..300))
-  var samples = dome(rng.between(5, 10)).map(lamp => {
+  var samples = spiral(rng.between(5, 10)).map(lamp => {
     factor = if rng.chance(0.25) { 0.2 + 2.0 * rng.float() } else { 0.98 + 0.04 * rng.float() }
     sample_of(lamp, scaled(bronze, shading(0.1, 0.2, lamp) * F32(factor)))
   })
@@ -363,14 +364,10 @@ fn retaken(edit rng: random.Rng, lamp: Direction, sample: Sample) -> Sample {
   sample_of(Direction { ..lamp, x: lamp.x + x, y: lamp.y + y }, sample.color)
 }
 
-fn degrees_between(a: Direction, b: Direction) -> F32 {
-  min(a.x * b.x + a.y * b.y + a.z * b.z, 1.0).acos().to_degrees()
-}
-
 test "photographing lamps again doesn't change which of them are believed" (seed: u32) {
   var rng = random.new(seed)
   count = rng.between(4, 16)
-  lamps = if rng.chance(0.5) { dome(count) } else { ring(count, 45.0) }
+  lamps = if rng.chance(0.5) { spiral(count) } else { ring(count, 45.0) }
   once = lamps.map(lamp => {
     factor = if rng.chance(0.25) { spoilings[rng.below(4)] } else { F32(1.0) }
     sample_of(lamp, scaled(bronze, shading(0.1, 0.2, lamp) * factor))
@@ -390,7 +387,6 @@ test "photographing lamps again doesn't change which of them are believed" (seed
 
 test "one spoiled sample among five or six is never believed in place of a good one" (seed: u32) {
   var rng = random.new(seed)
-  truth = Direction { x: -0.1, y: -0.2, z: 1.0 }.unit() else panic("this points somewhere")
   for _ in 0..50 {
     lamps =
       List.filled_by(rng.between(5, 6), _ => lamp_at(6.3 * rng.float(), 25.0 + 55.0 * rng.float()))
@@ -400,7 +396,7 @@ test "one spoiled sample among five or six is never believed in place of a good 
     // A sample that no other lamp can check goes unnoticed, and then none is discarded.
     lamp_count = samples.size
     if fit(edit samples) is some(facet) and samples.size < lamp_count {
-      expect degrees_between(facet.normal, truth) < 10.0
+      expect degrees_between(facet.normal, normal_of(0.1, 0.2)) < 10.0
     }
   }
 }

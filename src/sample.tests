@@ -1,4 +1,4 @@
-import ./studio { overhead }
+import ./studio { black, overhead }
 
 test "the tolerance is measured in levels, roughly" {
   (level, tolerance) = (each(u8(40), u8(128), u8(230)), each(u8(1), u8(3), u8(6)))
@@ -18,7 +18,6 @@ test "every tolerance and every shade of gray has its own weight" {
 }
 
 test "the three channels count alike toward a sample's brightness" {
-  black = Color { red: 0.0, green: 0.0, blue: 0.0 }
   color = each(
     Color { ..black, red: 0.75 },
     Color { ..black, green: 0.75 },

@@ -1,22 +1,11 @@
 import ./fitting { Facet }
 import ./row { Row }
-import ./studio { bronze, scaled }
+import ./studio { black, bronze, matte, overhead, scaled, white }
 
-const white = Color { red: 1.0, green: 1.0, blue: 1.0 }
-const black = Color { red: 0.0, green: 0.0, blue: 0.0 }
-const overhead = Lamp { direction: Direction { x: 0.0, y: 0.0, z: 1.0 }, color: white }
-
-fn matte(lamps: [Lamp]) -> Lighting {
-  Lighting {
-    lamps,
-    ambient: black,
-    shine: 0.0,
-    unknown_color: Levels { red: 0, green: 0, blue: 0 },
-  }
-}
+const top_lamp = Lamp { direction: overhead, color: white }
 
 fn lamp_toward(x: F32, y: F32, z: F32) -> Lamp {
-  Lamp { ..overhead, direction: Direction { x, y, z } }
+  Lamp { ..top_lamp, direction: Direction { x, y, z } }
 }
 
 // Whether a bronze facet that leans to the right sends this much light to the visitor.
@@ -32,13 +21,13 @@ fn shows(lighting: Lighting, expected: Color) -> Bool {
 
 test "a facet is as bright as it faces the lamp" {
   expect shows(matte([lamp_toward(3.0, 0.0, 4.0)]), bronze)
-  expect shows(matte([overhead]), scaled(bronze, 0.8))
+  expect shows(matte([top_lamp]), scaled(bronze, 0.8))
   expect shows(matte([lamp_toward(0.0, 3.0, 4.0)]), scaled(bronze, 0.64))
 }
 
 test "a lamp that's behind a facet neither lights nor darkens it" {
   behind = each(lamp_toward(-1.0, 0.0, 0.1), lamp_toward(0.0, 0.0, -1.0))
-  expect shows(matte([behind, overhead]), scaled(bronze, 0.8))
+  expect shows(matte([behind, top_lamp]), scaled(bronze, 0.8))
 }
 
 test "a lamp that's below the table lights a facet that faces it" {
@@ -46,8 +35,8 @@ test "a lamp that's below the table lights a facet that faces it" {
 }
 
 test "lamps and ambient light add up in each channel" {
-  red_lamp = Lamp { ..overhead, color: Color { ..black, red: 2.0 } }
-  lamps = [overhead, red_lamp]
+  red_lamp = Lamp { ..top_lamp, color: Color { ..black, red: 2.0 } }
+  lamps = [top_lamp, red_lamp]
   lighting = Lighting { ..matte(lamps), ambient: Color { ..black, blue: 0.2 } }
   expect shows(lighting, Color { red: 1.2, green: 0.24, blue: 0.1 })
 }
@@ -74,6 +63,6 @@ test "meaningless lighting is refused" {
     each(Color { ..white, red: bad }, Color { ..white, green: bad }, Color { ..white, blue: bad })
   expect Shader.new(Lighting { ..matte([]), shine: bad }) fails :bad_shine
   expect Shader.new(Lighting { ..matte([]), ambient: color }) fails :bad_ambient
-  expect Shader.new(matte([overhead, Lamp { ..overhead, color }])) fails :bad_lamp(1)
+  expect Shader.new(matte([top_lamp, Lamp { ..top_lamp, color }])) fails :bad_lamp(1)
   expect Shader.new(matte([lamp_toward(0.0, 0.0, 0.0)])) fails :bad_lamp(0)
 }

@@ -1,10 +1,10 @@
 import random
 import ./picture { Format, Layout }
-import ./studio { exact_level, exact_light }
+import ./studio { exact_level, exact_light, one_pixel, overhead }
 import ./srgb { Color }
 
-const overhead = Direction { x: 0.0, y: 0.0, z: 2.0 }
-const one_pixel = Layout { width: 1, height: 1, stride: 3, format: :rgb }
+// A photograph's light needn't have length 1.
+const long_overhead = Direction { x: 0.0, y: 0.0, z: 2.0 }
 
 fn samples_at(photos: [Photo], x: Size, y: Size) -> List<Sample> {
   var samples = List<Sample>()
@@ -14,7 +14,7 @@ fn samples_at(photos: [Photo], x: Size, y: Size) -> List<Sample> {
 
 fn is_kept(red: u8, green: u8, blue: u8) -> Bool {
   pixels = [red, green, blue]
-  samples_at([Photo { pixels, layout: one_pixel, light: overhead }], 0, 0).size == 1
+  samples_at([Photo { pixels, layout: one_pixel, light: long_overhead }], 0, 0).size == 1
 }
 
 test is_kept {
@@ -27,7 +27,7 @@ test is_kept {
 }
 
 fn comes_out_clearly_lit(levels: [u8; 3], room: [u8; 3], shadow: u8) -> Bool {
-  photos = [Photo { pixels: levels, layout: one_pixel, light: overhead }]
+  photos = [Photo { pixels: levels, layout: one_pixel, light: long_overhead }]
   picture = RoomPicture { pixels: room, layout: one_pixel }
   var samples = List<Sample>()
   Stack.new(photos, picture, Thresholds { shadow, glint: 255 }).read_samples(0, 0, edit samples)
@@ -51,14 +51,14 @@ test "a pixel is found past the padding, in each format" {
 
   pixels = "0".repeat(11 + pixel.size) + pixel
   layout = Layout { width: 2, height: 2, stride: 11, format }
-  samples = samples_at([Photo { pixels: pixels.bytes, layout, light: overhead }], 1, 1)
+  samples = samples_at([Photo { pixels: pixels.bytes, layout, light: long_overhead }], 1, 1)
   expected = Color { red: srgb.decode('a'), green: srgb.decode('b'), blue: srgb.decode('c') }
   expect samples.map(sample => sample.color) == [expected]
   expect samples[0].light == GridDirection { x: 0, y: 0, z: 10_000 }
 }
 
 test "a stack that can't be read is refused, and the failure names the photograph" {
-  good = Photo { pixels: "abcdef".bytes, layout: one_pixel, light: overhead }
+  good = Photo { pixels: "abcdef".bytes, layout: one_pixel, light: long_overhead }
   short = Photo { ..good, pixels: "ab".bytes }
   wide = Photo { ..good, layout: Layout { ..one_pixel, width: 2, stride: 6 } }
   unlit = Photo { ..good, light: Direction { x: 0.0, y: 0.0, z: 0.0 } }
@@ -85,7 +85,7 @@ test "samples are what a plain model leaves, whatever each picture's format and 
   (width, height) = (rng.between(1, 6), rng.between(1, 6))
   thresholds = Thresholds { shadow: u8(rng.below(128)), glint: u8(rng.between(200, 255)) }
   (photo, room) = (noise(edit rng, width, height), noise(edit rng, width, height))
-  photos = [Photo { pixels: photo.pixels, layout: photo.layout, light: overhead }]
+  photos = [Photo { pixels: photo.pixels, layout: photo.layout, light: long_overhead }]
   stack = Stack.new(photos, RoomPicture { pixels: room.pixels, layout: room.layout }, thresholds)
 
   var samples = List<Sample>()
@@ -106,8 +106,7 @@ test "samples are what a plain model leaves, whatever each picture's format and 
       exact_level(left[k]).round() >= F64(thresholds.shadow) + 5.0 and seen[k] >= stray[k] + 5
     })
 
-    expect samples[0].equation
-      == equation_for(Direction { ..overhead, z: 1.0 }, samples[0].color, 6)
+    expect samples[0].equation == equation_for(overhead, samples[0].color, 6)
   }
 }
 

@@ -1,13 +1,27 @@
-// Lamps, materials and samples for tests. What a lamp shows is worked out from geometry alone.
+// Lamps, colors and samples that tests share. What a lamp shows is worked out from geometry alone.
 
 import math { tau }
 import ./direction { Direction }
+import ./shading as lighting { Lamp, Lighting }
 import ./srgb { Color }
+import ./levels { Levels }
+import ./picture { Layout }
 import ./sample { Equation, Sample, equation_for }
 
 pub const overhead = Direction { x: 0.0, y: 0.0, z: 1.0 }
 
+pub const black = Color { red: 0.0, green: 0.0, blue: 0.0 }
+pub const white = Color { red: 1.0, green: 1.0, blue: 1.0 }
 pub const bronze = Color { red: 0.5, green: 0.3, blue: 0.1 }
+
+pub const one_pixel = Layout { width: 1, height: 1, stride: 3, format: :rgb }
+
+// The color that tests give to unknown pixels.
+pub const marker = Levels { red: 1, green: 2, blue: 3 }
+
+pub fn matte(lamps: [Lamp]) -> Lighting {
+  Lighting { lamps, ambient: black, shine: 0.0, unknown_color: marker }
+}
 
 // Lamps that are evenly spaced around the object, at one height in degrees above the table.
 pub fn ring(count: Size, elevation: F64) -> List<Direction> {
@@ -15,7 +29,7 @@ pub fn ring(count: Size, elevation: F64) -> List<Direction> {
 }
 
 // Lamps in a spiral from 20 to 70 degrees above the table.
-pub fn dome(count: Size) -> List<Direction> {
+pub fn spiral(count: Size) -> List<Direction> {
   List.filled_by(count, i => lamp_at(2.4 * F64(i), 20.0 + 50.0 * F64(i) / F64(count)))
 }
 
@@ -43,6 +57,17 @@ pub fn gloss(slope_x: F32, slope_y: F32, lamp: Direction) -> F32 {
   halfway = Direction { ..lamp, z: lamp.z + lamp_length }
   shading(slope_x, slope_y, halfway).pow(32.0)
 }
+
+// The way that a surface with these slopes faces.
+pub fn normal_of(slope_x: F32, slope_y: F32) -> Direction {
+  Direction { x: -slope_x, y: -slope_y, z: 1.0 }
+}
+
+pub fn degrees_between(a: Direction, b: Direction) -> F32 {
+  min(dot(a, b) / (dot(a, a) * dot(b, b)).sqrt(), 1.0).acos().to_degrees()
+}
+
+fn dot(a: Direction, b: Direction) -> F32 { a.x * b.x + a.y * b.y + a.z * b.z }
 
 pub fn scaled(color: Color, scale: F32) -> Color {
   Color { red: color.red * scale, green: color.green * scale, blue: color.blue * scale }
