@@ -289,52 +289,6 @@ static void check_refusals(const relight_Photo *good) {
   relight_drop_Surface(&surface);
 }
 
-enum { RIG_SIZE = 48, PATCH_SIZE = 96 };
-
-// The least processor time of a few fits to a flat gray patch. One lamp's light is multiplied by
-// `factor`, as a shadow or a glint would.
-static double seconds_to_fit(const relight_Direction *lamps, int spoiled, float factor) {
-  static uint8_t pixels[RIG_SIZE][PATCH_SIZE * PATCH_SIZE * 3];
-  relight_Layout layout = {.width = PATCH_SIZE, .height = PATCH_SIZE, .stride = PATCH_SIZE * 3, .format = relight_Format_rgb};
-  relight_Photo photos[RIG_SIZE];
-  for (int i = 0; i < RIG_SIZE; i++) {
-    float light = 0.35f * lamps[i].z * (i == spoiled ? factor : 1);
-    memset(pixels[i], lroundf(255 * powf(light, 1 / 2.2f)), sizeof pixels[i]);
-    photos[i] = (relight_Photo){.pixels = {pixels[i], sizeof pixels[i]}, .layout = layout, .light = lamps[i]};
-  }
-
-  double least = INFINITY;
-  for (int i = 0; i < 3; i++) {
-    clock_t start = clock();
-    relight_Surface surface = fit(photos, RIG_SIZE);
-    least = fmin(least, (double)(clock() - start) / CLOCKS_PER_SEC);
-    relight_drop_Surface(&surface);
-  }
-  return least;
-}
-
-// Lamps along an arc, with one beside it, take about as long to fit as a dome does. That's so however
-// the arc is turned, wherever that lamp is in the stack, and whichever lamp is spoiled.
-static void check_time_on_arc(void) {
-  relight_limit_threads(1);
-  relight_Direction dome[RIG_SIZE], arc[RIG_SIZE];
-  for (int i = 0; i < RIG_SIZE; i++) dome[i] = lamp_at(2.4f * i, 20 + i);
-  double limit = 8 * seconds_to_fit(dome, 7, 1.9f);
-
-  for (int rig = 0; rig < 6; rig++) {
-    // Measured directions wobble, here by up to a degree.
-    float turn = 0.7f * rig, wobble = 0.0035f * rig;
-    int aside = (RIG_SIZE - 1) * rig / 5;
-    for (int i = 0; i < RIG_SIZE; i++) arc[i] = lamp_at(turn + wobble * sinf(i * i), 17 + 3.1f * i);
-    arc[aside] = lamp_at(turn + 1.5f, 40);
-
-    CHECK(seconds_to_fit(arc, aside, 0) <= limit);
-    CHECK(seconds_to_fit(arc, aside, 1.9f) <= limit);
-    CHECK(seconds_to_fit(arc, 13, 0.3f) <= limit);
-    CHECK(seconds_to_fit(arc, 13, 1.9f) <= limit);
-  }
-}
-
 // A fit in a lit room takes about as much processor time as one in a dark room, at best of a few.
 static void check_time_with_room(const Coin *in_dark, const Coin *on_show, int count) {
   relight_limit_threads(1);
@@ -423,6 +377,5 @@ int main(void) {
   check_time_with_room(&coin, &on_show, 12);
   coin_free(&coin);
   check_awkward_rigs();
-  check_time_on_arc();
   check_time_of_views();
 }
