@@ -281,5 +281,5 @@ passing a photograph's own memory as the frame.
 - That several threads can render one surface at once, with or without a view, and get what one
   core would.
 
-test/hosts.sh builds and runs the C callers. Of those, hosts/c/checks.c has the tests from C, and
-hosts/c/arcs.c times the arcs. slow/arcs.sh does that on a larger coin, which takes minutes.
+test/hosts.sh builds and runs the C callers. Of those, hosts/c/checks has the tests from C.
+slow/arcs.sh times the arcs on a larger coin, which takes minutes.

@@ -3,5 +3,6 @@
 set -eu
 
 stet build --lib c relight.stet -o dist/c
-cc -O2 -Idist/c hosts/c/arcs.c hosts/c/coin.c dist/c/librelight.a -pthread -lm -o dist/arcs
+cc -O2 -Idist/c hosts/c/checks/arcs.c hosts/c/checks/harness.c hosts/c/coin.c \
+  dist/c/librelight.a -pthread -lm -o dist/arcs
 dist/arcs 1024

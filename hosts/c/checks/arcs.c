@@ -1,30 +1,17 @@
 // Checks that an arc of lamps takes at most three times as long to fit as a dome: arcs SIZE
 #include <math.h>
-#include <stdio.h>
-#include <stdlib.h>
 #include <string.h>
-#include <time.h>
-#include "coin.h"
+#include "harness.h"
 
 enum { LAMP_COUNT = 48, PATCH_SIZE = 96, MOST_TIMES_AS_LONG = 3 };
-
-static double seconds_to_fit(const relight_Photo *photos) {
-  relight_Thresholds thresholds = relight_default_thresholds();
-  clock_t start = clock();
-  relight_SurfaceOrBadStack fitted = relight_Surface_fit((relight_PhotoSlice){photos, LAMP_COUNT}, &thresholds);
-  double seconds = (double)(clock() - start) / CLOCKS_PER_SEC;
-  if (fitted.kind != relight_SurfaceOrBadStack_ok) exit(1);
-  relight_drop_Surface(&fitted.ok);
-  return seconds;
-}
 
 // Compares the least processor time of a few fits, and frees the arc's photographs. The fits take
 // turns, in case the machine is busy.
 static double times_as_long(relight_Photo *arc_photos, const relight_Photo *dome_photos) {
   double least = INFINITY, dome_least = INFINITY;
   for (int i = 0; i < 5; i++) {
-    least = fmin(least, seconds_to_fit(arc_photos));
-    dome_least = fmin(dome_least, seconds_to_fit(dome_photos));
+    least = fmin(least, seconds_to_fit(arc_photos, LAMP_COUNT, NULL));
+    dome_least = fmin(dome_least, seconds_to_fit(dome_photos, LAMP_COUNT, NULL));
   }
   photos_free(arc_photos, LAMP_COUNT);
   return least / dome_least;
