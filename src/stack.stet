@@ -7,7 +7,7 @@ import ./reading { Reading }
 import ./repeats { are_one_lamp, has_each_lamp_once }
 import ./room_proofs { room_invents_nothing }
 import ./sample { Sample, equation_for }
-import ./sample_spec { is_clearly_lit_from, is_lit_from, is_usable, light_left, usable_samples }
+import ./sample_spec { is_clearly_lit_from, is_lit_from, light_left, usable_samples }
 import ./srgb
 
 pub spec fn is_valid_stack(photos: [Photo], room: RoomPicture?, thresholds: Thresholds) -> Bool {
@@ -122,27 +122,20 @@ pub fn Stack.read_samples(self, x: Size, y: Size, edit samples: List<Sample>) {
   samples.clear()
   for index, photo in @photos {
     invariant identical(samples, usable_samples(@photos[..index], @room, @thresholds, x, y))
-    invariant every sample in samples {
-      any i in 0..index { sample.light == @lights[i].on_grid }
-    }
 
-    seen = Reading.at(photo.pixels, photo.layout, x, y)
+    // Reading goes by levels where it can, and the spec goes by light. These show that they agree.
     proof if @room is some(picture) { room_invents_nothing(photo, picture, @thresholds, x, y) }
-    color = seen.usable_light(room, @thresholds) else {
-      prove not is_usable(photo, @room, @thresholds, x, y)
-      continue
-    }
-
-    prove identical(light_left(photo, @room, x, y), some(color))
-    prove is_usable(photo, @room, @thresholds, x, y)
-    light = @lights[index]
-    equation = equation_for(light.unit, color, @thresholds.tolerance)
-    is_clearly_lit = seen.is_clearly_lit(room, color, @thresholds.shadow)
     proof if u8.of(Int(@thresholds.shadow) + 4) is some(faintest) {
       srgb.levels_round_to_themselves(faintest)
     }
 
-    prove is_clearly_lit == sample_spec.is_clearly_lit(photo, @room, @thresholds, x, y)
+    seen = Reading.at(photo.pixels, photo.layout, x, y)
+    color = seen.usable_light(room, @thresholds) else continue
+    prove identical(light_left(photo, @room, x, y), some(color))
+
+    light = @lights[index]
+    equation = equation_for(light.unit, color, @thresholds.tolerance)
+    is_clearly_lit = seen.is_clearly_lit(room, color, @thresholds.shadow)
     samples.push(Sample { light: light.on_grid, color, equation, is_clearly_lit })
   }
 }
