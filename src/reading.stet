@@ -57,8 +57,8 @@ const max_noise = 4
 // Whether some channel is further than noise could put it above both the shadows and the room.
 // `left` is this reading's usable light.
 pub inline fn Reading.is_clearly_lit(self, room: Reading?, left: Color, shadow: u8) -> Bool {
+  stray = room else return @brightest_level() > Int(shadow) + max_noise
   faintest = u8.of(Int(shadow) + max_noise) else return false
-  stray = room else return @brightest_level() > faintest
   (Int(@red) - stray.red > max_noise and srgb.rounds_above(left.red, faintest))
     or (Int(@green) - stray.green > max_noise and srgb.rounds_above(left.green, faintest))
     or (Int(@blue) - stray.blue > max_noise and srgb.rounds_above(left.blue, faintest))
