@@ -2,11 +2,11 @@
 
 import math { tau }
 import ./direction { Direction }
-import ./shading as lighting { Lamp, Lighting }
-import ./srgb { Color }
 import ./levels { Levels }
 import ./picture { Layout }
 import ./sample { Equation, Sample, equation_for }
+import ./shading as lighting { Lamp, Lighting }
+import ./srgb { Color }
 
 pub const overhead = Direction { x: 0.0, y: 0.0, z: 1.0 }
 
